@@ -1,0 +1,1 @@
+# files: legacy/call_schedule.py
