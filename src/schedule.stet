@@ -11,7 +11,27 @@ pub type Recording = Text
 pub type Slot = empty | planned(Recording) | made(Recording)
 
 // Slots are a week apart, and a week is named by its slot's position.
+pub type Week = Size
 pub data Schedule { first_call: Date, slots: List<Slot> }
+
+// There are no calls after the last slot.
+pub fn Schedule.slot(self, week: Week) -> Slot {
+  if week < @slots.size { @slots[week] } else { :empty }
+}
+
+// Returns the day number of that week's call.
+pub fn Schedule.day(self, week: Week) -> Int { @first_call.day_number() + 7 * week }
+
+pub fn Schedule.date(self, week: Week) -> Date {
+  @first_call.plus_days(7 * week) else panic("the week is in the calendar")
+}
+
+// Counts the slots before a day, which is also the first week whose call is on or after it.
+pub fn Schedule.weeks_before(self, day: Int) -> Week {
+  claim every week: Week { (week < result) == (@day(week) < day) }
+
+  max(0, (day - @first_call.day_number()).ceil_div(7))
+}
 
 pub type Rejected = unreadable(Text) | misread
 

@@ -1,0 +1,127 @@
+// One farmer's schedule, along with the week that each tip is in. Only this module can change a
+// Plan, so its rules hold whichever weeks a caller proposes.
+import time { Date }
+import ./catalog { Name, Request }
+import ./schedule { Recording, Schedule, Week }
+
+pub type Plan {
+  pub readonly requests: Map<Name, Request>,
+  pub readonly recorded: Schedule,  // what the phone service has now
+  pub readonly first_open: Week,    // the first week that may be changed
+  pub readonly schedule: Schedule,
+  pub readonly weeks: Map<Name, Week>,  // the tips that are scheduled
+}
+  // A tip is never scheduled outside its window.
+  claim every id, week in @weeks {
+    @requests.get(id) is some(tip) and tip.opens <= @schedule.day(week) <= tip.closes
+  }
+
+  // A tip is never scheduled before one that it depends on, or in the same call. If that one is
+  // left out, the farmer has heard its recording, and its window has closed.
+  claim every id, week in @weeks {
+    @requests.get(id) is some(tip) and every earlier in tip.after {
+      if @weeks.get(earlier) is some(earlier_week) {
+        earlier_week < week
+      } else {
+        @requests.get(earlier) is some(needed) and is_behind(@recorded, needed, week)
+      }
+    }
+  }
+
+  // No tip is overwritten, or counted in a call that was missed.
+  claim every id, week in @weeks {
+    @requests.get(id) is some(tip) and match @schedule.slot(week) {
+      :made(recording) => recording == tip.recording
+      :planned(recording) => recording == tip.recording and week >= @first_open
+      :empty => false
+    }
+  }
+
+  // The past stays as it was recorded, and that includes every call that was made.
+  claim @schedule.first_call == @recorded.first_call
+  claim every week in 0..@first_open { @schedule.slot(week) == @recorded.slot(week) }
+  claim every week, slot in @recorded.slots {
+    if slot is :made(_) { week < @first_open }
+  }
+  claim every week, slot in @schedule.slots {
+    if slot is :made(_) { week < @first_open }
+  }
+
+spec fn is_behind(recorded: Schedule, tip: Request, week: Week) -> Bool {
+  tip.closes < recorded.day(week) and any heard, slot in recorded.slots {
+    heard < week and slot is :made(recording) and recording == tip.recording
+  }
+}
+
+pub data CallInFuture { date: Date }
+
+// Starts a plan that keeps the past, and has no tips yet.
+pub fn Plan.new(requests: Map<Name, Request>, recorded: Schedule, today: Date) -> Plan {
+  claim if succeeds {
+    identical(result.requests, requests) and result.recorded == recorded
+  }
+
+  // A week is open unless its day has passed or its call has been made.
+  claim if succeeds {
+    every week: Week {
+      (week < result.first_open)
+        == (recorded.day(week) < today.day_number() or recorded.slot(week) is :made(_))
+    }
+  }
+
+  for week, slot in recorded.slots {
+    if slot is :made(_) and recorded.day(week) > today.day_number() {
+      fail CallInFuture { date: recorded.date(week) }
+    }
+  }
+
+  var first_open = recorded.weeks_before(today.day_number())
+  if recorded.slot(first_open) is :made(_) { first_open += 1 }
+  schedule = Schedule { ..recorded, slots: copy recorded.slots.first_items(first_open) }
+  Plan { requests, recorded, first_open, schedule, weeks: Map() }
+}
+
+// Returns the first week in which a call that was made played the recording.
+pub fn Plan.first_heard(self, recording: Recording) -> Week? {
+  @recorded.slots.find_where(slot => slot is :made(played) and played == recording)
+}
+
+// Says whether the tips that depend on `id` are free to go in that week.
+pub fn Plan.is_done_before(self, id: Name, week: Week) -> Bool {
+  if @weeks.get(id) is some(scheduled) { return scheduled < week }
+
+  // A corrected date can leave a call outside its window. That shouldn't cost the farmer the rest
+  // of the season's advice.
+  tip = @requests.get(id) else return false
+  tip.closes < @schedule.day(week) and @first_heard(tip.recording) is some(heard) and heard < week
+}
+
+fn Plan.can_play(self, recording: Recording, week: Week) -> Bool {
+  match @schedule.slot(week) {
+    :made(played) => played == recording
+    :planned(playing) => playing == recording and week >= @first_open
+    :empty => week >= @first_open
+  }
+}
+
+pub fn Plan.can_place(self, id: Name, week: Week) -> Bool {
+  tip = @requests.get(id) else return false
+  tip.opens <= @schedule.day(week) <= tip.closes
+    and not @weeks.has(id)
+    and @can_play(tip.recording, week)
+    and tip.after.all(earlier => @is_done_before(earlier, week))
+}
+
+// Schedules a tip for that week, in the same call as any others that have its recording.
+pub fn Plan.place(edit self, id: Name, week: Week) {
+  require @can_place(id, week)
+  claim @weeks.get(id) == week
+  claim identical(self, Plan { ..old self, schedule: @schedule, weeks: @weeks })
+
+  if @schedule.slot(week) is :empty {
+    if week >= @schedule.slots.size { @schedule.slots.grow_to(week + 1, :empty) }
+    @schedule.slots[week] = :planned(@requests[id].recording)
+  }
+
+  @weeks[id] = week
+}
