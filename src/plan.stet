@@ -125,3 +125,39 @@ pub fn Plan.place(edit self, id: Name, week: Week) {
 
   @weeks[id] = week
 }
+
+// Returns the week after the last one that any tip could use.
+pub fn Plan.end(self) -> Week {
+  claim every _, tip in @requests { tip.closes < @schedule.day(result) }
+
+  var end: Week = 0
+  for _, tip in @requests { end = max(end, @schedule.weeks_before(tip.closes + 1)) }
+  end
+}
+
+// Gives each tip that has no week yet the first one before `end` that it can use.
+pub fn Plan.fill(edit self, end: Week) {
+  claim identical(self, Plan { ..old self, schedule: @schedule, weeks: @weeks })
+  claim every id, _ in @requests {
+    every week in 0..end { not @can_place(id, week) }
+  }
+
+  ids = @requests.keys()
+  for week in 0..end {
+    invariant identical(self, Plan { ..old self, schedule: @schedule, weeks: @weeks })
+    invariant every id in ids {
+      every past in 0..week { not @can_place(id, past) }
+    }
+
+    for at, id in ids {
+      invariant identical(self, Plan { ..old self, schedule: @schedule, weeks: @weeks })
+      invariant every other in ids {
+        every past in 0..week { not @can_place(other, past) }
+      }
+
+      invariant every done in ids[..at] { not @can_place(done, week) }
+
+      if @can_place(id, week) { @place(id, week) }
+    }
+  }
+}

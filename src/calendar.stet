@@ -1,0 +1,53 @@
+// A finished plan, with the reason for each tip that it leaves out.
+import time { Date }
+import ./catalog { Name, Request }
+import ./plan { Plan }
+import ./schedule { Schedule, Week }
+
+pub type Reason =
+  | no_call_day          // No weekly slot falls in the window.
+  | too_late             // Some do, but they're all in the past.
+  | needs(Name)          // This tip that it depends on isn't done in time for any of them.
+  | crowded(List<Week>)  // It could go in these weeks, but they play other recordings.
+
+pub type Calendar { pub readonly plan: Plan, pub readonly omitted: Map<Name, Reason> }
+  // Every requested tip is either scheduled or listed as omitted, and not both.
+  claim every id, _ in @plan.requests { @plan.weeks.has(id) != @omitted.has(id) }
+  claim every id, _ in @omitted { @plan.requests.has(id) }
+
+  // No tip is left out while a call could carry it.
+  claim every id, _ in @omitted {
+    every week: Week { not @plan.can_place(id, week) }
+  }
+
+pub fn Calendar.new(requests: Map<Name, Request>, recorded: Schedule, today: Date) -> Calendar {
+  claim if succeeds { identical(result.plan.requests, requests) }
+  claim if succeeds { result.plan.recorded == recorded }
+
+  var plan = Plan.new(requests, recorded, today)
+  plan.fill(plan.end())
+
+  var omitted = Map<Name, Reason>()
+  for id, tip in plan.requests {
+    if not plan.weeks.has(id) { omitted[id] = reason_for(tip, plan) }
+  }
+
+  Calendar { plan, omitted }
+}
+
+fn reason_for(tip: Request, plan: Plan) -> Reason {
+  start = plan.schedule.weeks_before(tip.opens)
+  end = plan.schedule.weeks_before(tip.closes + 1)
+  if end <= start { return :no_call_day }
+  if end <= plan.first_open { return :too_late }
+  if tip.after.first_where(id => not plan.is_done_before(id, end - 1)) is some(id) {
+    return :needs(id)
+  }
+
+  var taken = List<Week>()
+  for week in max(start, plan.first_open)..end {
+    if tip.after.all(id => plan.is_done_before(id, week)) { taken.push(week) }
+  }
+
+  :crowded(taken)
+}

@@ -1,0 +1,65 @@
+import ./helpers { day, recorded, tip }
+import ./schedule { Slot }
+
+fn calendar(tips: List<(Name, Request)>, slots: List<Slot> = [], today: Int = 0) -> Calendar {
+  Calendar.new(Map.of_pairs(tips), recorded(slots), day(today))
+}
+
+test "maize doesn't overwrite cassava" {
+  made = calendar([("cassava", tip("A", 0, 7)), ("maize", tip("B", 0, 7))])
+  expect made.plan.schedule.slots == [:planned("A"), :planned("B")] and made.omitted.is_empty()
+}
+
+test "a farmer with no tips gets no calls" {
+  expect calendar([], [:made("A"), :planned("B")], today: 1).plan.schedule.slots == [:made("A")]
+}
+
+test "each tip that's left out has its reason" {
+  made = calendar(
+    [
+      ("before the first call", tip("A", -20, -1)),
+      ("between calls", tip("A", 8, 13)),
+      ("missed", tip("A", 0, 6)),
+      ("follows missed", tip("B", 7, 70, ["missed"])),
+      ("follows another crop", tip("B", 7, 70, ["rice"])),
+      ("winner", tip("C", 14, 14)),
+      ("loser", tip("D", 14, 20)),
+      ("follows too soon", tip("C", 14, 14, ["winner"])),
+    ],
+    [:planned("A")],
+    today: 1,
+  )
+
+  expect made.omitted.into_list() == [
+    ("before the first call", :no_call_day),
+    ("between calls", :no_call_day),
+    ("missed", :too_late),
+    ("follows missed", :needs("missed")),
+    ("follows another crop", :needs("rice")),
+    ("loser", :crowded([2])),
+    ("follows too soon", :needs("winner")),
+  ]
+}
+
+test "a tip that was heard in its window isn't repeated, and one that was missed is" {
+  made = calendar(
+    [("heard", tip("A", 0, 21)), ("missed", tip("B", 0, 21))],
+    [:made("A"), :planned("B")],
+    today: 8,
+  )
+
+  expect made.plan.schedule.slots == [:made("A"), :planned("B"), :planned("B")]
+}
+
+test "after a later planting date, a tip that came too early is played again" {
+  made = calendar([("a", tip("A", 14, 21))], [:made("A")], today: 1)
+  expect made.plan.schedule.slots == [:made("A"), :empty, :planned("A")]
+}
+
+test "after an earlier planting date, a tip that came too late doesn't hold up the rest" {
+  made =
+    calendar([("a", tip("A", 0, 6)), ("b", tip("B", 7, 21, ["a"]))], [:empty, :made("A")], today: 8)
+
+  expect made.plan.schedule.slots == [:empty, :made("A"), :planned("B")]
+  expect made.omitted.into_list() == [("a", :too_late)]
+}
