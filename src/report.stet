@@ -1,0 +1,99 @@
+// What the command says about one farmer: the string, its calls, and the advice left out.
+import time { Date }
+import unicode
+import ./calendar { Calendar, Reason }
+import ./catalog { Name }
+import ./old_reader { OldReader }
+import ./plan { Plan }
+import ./schedule { Recording, Week }
+
+pub type Status = made | missed | planned
+pub data Call { date: Date, recording: Recording, status: Status, tips: List<Name> }
+pub data Omission { tip: Name, useful_from: Date, useful_to: Date, why: Text }
+pub data Report { schedule: Text, calls: List<Call>, omitted: List<Omission> }
+
+pub fn Report.new(calendar: Calendar) -> Report {
+  // The string is the plan's, as the old reader understands it.
+  claim if succeeds {
+    any OldReader.parse(text) returned understood {
+      text == result.schedule and understood == calendar.plan.schedule
+    }
+  }
+
+  Report {
+    schedule: calendar.plan.schedule.write(),
+    calls: calls_in(calendar.plan),
+    omitted: calendar.omitted.map((id, reason) => omission(id, reason, calendar.plan)),
+  }
+}
+
+fn calls_in(plan: Plan) -> List<Call> {
+  var calls = List<Call>()
+  for week, slot in plan.schedule.slots {
+    (:made(recording) | :planned(recording)) = slot else continue
+    status: Status = if slot is :made(_) {
+      :made
+    } else if week < plan.first_open {
+      :missed
+    } else {
+      :planned
+    }
+
+    tips = plan.weeks.keys().filter(id => plan.weeks[id] == week)
+    calls.push(Call { date: plan.schedule.date(week), recording, status, tips })
+  }
+
+  calls
+}
+
+fn omission(id: Name, reason: Reason, plan: Plan) -> Omission {
+  tip = plan.requests[id]
+  var why = explain(reason, plan)
+  if plan.first_heard(tip.recording) is some(week) {
+    why += " The farmer did hear {tip.recording} on {plan.schedule.date(week)}."
+  }
+
+  Omission {
+    tip: id,
+    useful_from: Date.from_day_number(tip.opens),
+    useful_to: Date.from_day_number(tip.closes),
+    why,
+  }
+}
+
+fn explain(reason: Reason, plan: Plan) -> Text {
+  match reason {
+    :no_call_day => "None of the farmer's weekly calls falls in its window."
+    :too_late => "It's too late for every call in its window."
+    :needs(id) => "It has to come after {id}, which {whereabouts(id, plan)}."
+    :crowded(weeks) =>
+      "Every call that it could use is taken: {weeks.map(week => taken(week, plan)).join(", ")}."
+  }
+}
+
+fn whereabouts(id: Name, plan: Plan) -> Text {
+  if plan.weeks.get(id) is some(week) { return "isn't played until {plan.schedule.date(week)}" }
+  if plan.requests.has(id) {
+    "is left out"
+  } else {
+    "is for a crop that this farmer hasn't planted"
+  }
+}
+
+fn taken(week: Week, plan: Plan) -> Text {
+  :planned(recording) = plan.schedule.slot(week) else panic("a free week would have been filled")
+  "{plan.schedule.date(week)} by {recording}"
+}
+
+pub fn Report.for_people(self, farmer: Name) -> Text {
+  var text = "{farmer}: {@schedule}\n"
+  rows: List<List<Text>> =
+    @calls.map(call => ["{call.date}", call.status.name, call.recording, call.tips.join(", ")])
+  for line in unicode.format_table(rows, []).lines() { text += "  {line}\n" }
+  for omitted in @omitted {
+    text += "  Left out: {omitted.tip}, useful {omitted.useful_from} to {omitted.useful_to}.\n"
+    text += "    {omitted.why}\n"
+  }
+
+  text
+}
