@@ -1,12 +1,12 @@
 import ./helpers { date }
 
-const two_crops = """
-  \{
-    "clear": \{"crop": "maize", "recording": "CLEAR", "from_day": -14, "to_day": -1},
-    "weed": \{"crop": "maize", "recording": "WEED", "from_day": 14, "to_day": 21, "after": ["clear"]},
-    "stems": \{"crop": "cassava", "recording": "STEMS", "from_day": 0, "to_day": 0}
+const two_crops = `
+  {
+    "clear": {"crop": "maize", "recording": "CLEAR", "from_day": -14, "to_day": -1},
+    "weed": {"crop": "maize", "recording": "WEED", "from_day": 14, "to_day": 21, "after": ["clear"]},
+    "stems": {"crop": "cassava", "recording": "STEMS", "from_day": 0, "to_day": 0}
   }
-  """
+  `
 
 fn requests_for(crop: Name, planted: Str) -> Map<Name, Request> {
   Catalog.parse(two_crops).requests(Map.of_pairs([(crop, date(planted))]))
