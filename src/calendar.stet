@@ -3,6 +3,7 @@ import time { Date }
 import ./catalog { Name, Request }
 import ./plan { Plan }
 import ./schedule { Schedule, Week }
+import ./search
 
 pub type Reason =
   | no_call_day          // No weekly slot falls in the window.
@@ -10,7 +11,11 @@ pub type Reason =
   | needs(Name)          // This tip that it depends on isn't done in time for any of them.
   | crowded(List<Week>)  // It could go in these weeks, but they play other recordings.
 
-pub type Calendar { pub readonly plan: Plan, pub readonly omitted: Map<Name, Reason> }
+pub type Calendar {
+  pub readonly plan: Plan,
+  pub readonly omitted: Map<Name, Reason>,
+  pub readonly is_search_complete: Bool,  // If not, another plan might hold more tips.
+}
   // Every requested tip is either scheduled or listed as omitted, and not both.
   claim every id, _ in @plan.requests { @plan.weeks.has(id) != @omitted.has(id) }
   claim every id, _ in @omitted { @plan.requests.has(id) }
@@ -20,19 +25,27 @@ pub type Calendar { pub readonly plan: Plan, pub readonly omitted: Map<Name, Rea
     every week: Week { not @plan.can_place(id, week) }
   }
 
-pub fn Calendar.new(requests: Map<Name, Request>, recorded: Schedule, today: Date) -> Calendar {
+pub fn Calendar.new(
+  requests: Map<Name, Request>,
+  recorded: Schedule,
+  today: Date,
+  max_drafts: Size = search.default_max_drafts,
+) -> Calendar {
   claim if succeeds { identical(result.plan.requests, requests) }
   claim if succeeds { result.plan.recorded == recorded }
 
   var plan = Plan.new(requests, recorded, today)
-  plan.fill(plan.end())
+  plan.fill(plan.first_open)  // Calls that were made count for the tips that they carried.
+  proposal = search.propose(plan, max_drafts)
+  for (week, recording) in proposal.calls { plan.play(recording, week) }
+  plan.fill(plan.end())  // A search that dropped drafts may have left room.
 
   var omitted = Map<Name, Reason>()
   for id, tip in plan.requests {
     if not plan.weeks.has(id) { omitted[id] = reason_for(tip, plan) }
   }
 
-  Calendar { plan, omitted }
+  Calendar { plan, omitted, is_search_complete: proposal.is_complete }
 }
 
 fn reason_for(tip: Request, plan: Plan) -> Reason {

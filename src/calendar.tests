@@ -63,3 +63,32 @@ test "after an earlier planting date, a tip that came too late doesn't hold up t
   expect made.plan.schedule.slots == [:empty, :made("A"), :planned("B")]
   expect made.omitted.into_list() == [("a", :too_late)]
 }
+
+test "a tip waits so that it can share a call" {
+  made = calendar([("maize", tip("WEED", 0, 14)), ("cassava", tip("WEED", 14, 28))])
+  expect made.plan.schedule.slots == [:empty, :empty, :planned("WEED")] and made.omitted.is_empty()
+}
+
+test "tips don't share a call if that would cost another tip" {
+  made = calendar([("a", tip("WEED", 0, 7)), ("b", tip("WEED", 7, 14)), ("c", tip("C", 7, 7))])
+  expect made.plan.schedule.slots == [:planned("WEED"), :planned("C"), :planned("WEED")]
+}
+
+test "a tip that others depend on wins its week" {
+  made = calendar([
+    ("alone", tip("A", 0, 0)),
+    ("first", tip("B", 0, 0)),
+    ("second", tip("C", 70, 70, ["first"])),
+  ])
+
+  expect made.omitted.into_list() == [("alone", :crowded([0]))]
+}
+
+test "thirty overlapping windows all fit, though not every order can be tried" {
+  made = calendar(List.filled_by(30, n => ("tip {n}", tip("R{n}", 0, 7 * (29 - n)))))
+  expect made.omitted.is_empty() and not made.is_search_complete
+}
+
+test "a planting date that's a century off is still planned" {
+  expect calendar([("a", tip("A", 36_500, 36_506))]).plan.weeks["a"] == 5215
+}

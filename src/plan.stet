@@ -126,6 +126,15 @@ pub fn Plan.place(edit self, id: Name, week: Week) {
   @weeks[id] = week
 }
 
+// Schedules every tip that the recording can carry in that week.
+pub fn Plan.play(edit self, recording: Recording, week: Week) {
+  claim identical(self, Plan { ..old self, schedule: @schedule, weeks: @weeks })
+
+  for id in @requests.keys() {
+    if @requests[id].recording == recording and @can_place(id, week) { @place(id, week) }
+  }
+}
+
 // Returns the week after the last one that any tip could use.
 pub fn Plan.end(self) -> Week {
   claim every _, tip in @requests { tip.closes < @schedule.day(result) }

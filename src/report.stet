@@ -10,7 +10,13 @@ import ./schedule { Recording, Week }
 pub type Status = made | missed | planned
 pub data Call { date: Date, recording: Recording, status: Status, tips: List<Name> }
 pub data Omission { tip: Name, useful_from: Date, useful_to: Date, why: Text }
-pub data Report { schedule: Text, calls: List<Call>, omitted: List<Omission> }
+
+pub data Report {
+  schedule: Text,
+  calls: List<Call>,
+  omitted: List<Omission>,
+  is_search_complete: Bool,
+}
 
 pub fn Report.new(calendar: Calendar) -> Report {
   // The string is the plan's, as the old reader understands it.
@@ -24,6 +30,7 @@ pub fn Report.new(calendar: Calendar) -> Report {
     schedule: calendar.plan.schedule.write(),
     calls: calls_in(calendar.plan),
     omitted: calendar.omitted.map((id, reason) => omission(id, reason, calendar.plan)),
+    is_search_complete: calendar.is_search_complete,
   }
 }
 
@@ -93,6 +100,10 @@ pub fn Report.for_people(self, farmer: Name) -> Text {
   for omitted in @omitted {
     text += "  Left out: {omitted.tip}, useful {omitted.useful_from} to {omitted.useful_to}.\n"
     text += "    {omitted.why}\n"
+  }
+
+  if not @is_search_complete and not @omitted.is_empty() {
+    text += "  There were too many arrangements to try them all, so another might fit more tips.\n"
   }
 
   text

@@ -36,8 +36,8 @@ test "each reason is put in words" {
       ("b", tip("B", 7, 14)),
       ("c", tip("C", 7, 14)),
       ("narrow", tip("HEARD", 1, 6)),
-      ("after c", tip("D", 7, 70, ["c"])),
-      ("after a", tip("D", 7, 7, ["a"])),
+      ("hasty", tip("D", 7, 7, ["a"])),
+      ("after hasty", tip("D", 7, 70, ["hasty"])),
       ("after rice", tip("D", 7, 70, ["rice"])),
     ],
     [:made("HEARD")],
@@ -46,8 +46,16 @@ test "each reason is put in words" {
   expect shown.omitted.map(omitted => omitted.why) == [
     "Every call that it could use is taken: 2027-04-12 by A, 2027-04-19 by B.",
     "None of the farmer's weekly calls falls in its window. The farmer did hear HEARD on 2027-04-05.",
-    "It has to come after c, which is left out.",
     "It has to come after a, which isn't played until 2027-04-12.",
+    "It has to come after hasty, which is left out.",
     "It has to come after rice, which is for a crop that this farmer hasn't planted.",
   ]
+}
+
+test "the report says if a better plan may have been missed" {
+  requests: Map<Name, Request> =
+    Map.of_pairs([("a", tip("A", 0, 7)), ("b", tip("B", 0, 7)), ("c", tip("C", 0, 7))])
+  (max_drafts, warns) = each((1, true), (4, false))
+  shown = Report.new(Calendar.new(requests, recorded([]), day(0), max_drafts))
+  expect shown.for_people("Amina").contains("another might fit more tips") == warns
 }

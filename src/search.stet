@@ -1,0 +1,170 @@
+// Chooses a recording for each open week. It only proposes calls: Plan decides which tips they
+// carry, so a mistake here can cost a tip but can't break a rule.
+//
+// It goes a week at a time, and tries each recording that's due, and no call, after each draft of
+// the weeks before. Two drafts that agree on the tips that still matter have the same future, so
+// only the better one is kept.
+import ./plan { Plan }
+import ./schedule { Recording, Week }
+
+// The number of drafts can grow exponentially with the number of overlapping windows.
+pub const default_max_drafts = 1000
+
+// `is_complete` is false if drafts had to be dropped, so that a better answer may exist.
+pub data Proposal { calls: List<(Week, Recording)>, is_complete: Bool }
+
+// A position in the plan's requests.
+type TipIndex = Size
+
+// `end` is the week after a tip's window. From `matters_until` on, the windows of the tips that
+// depend on it have closed too.
+type Span { start: Week, end: Week, matters_until: Week }
+
+// A tip that can go in this week's call, in any draft that has the tips it waits for.
+type Due { tip: TipIndex, waits_for: List<TipIndex> }
+
+type Score { tips: Int = 0, calls: Int = 0, delay: Int = 0 }
+
+// Lower is better: the most tips, then the fewest calls, and then the earliest advice.
+fn Score.rank(self) -> (Int, Int, Int) { (-@tips, @calls, @delay) }
+
+// Drafts share their earlier calls, as a chain through one list of these.
+type Link { week: Week, recording: Recording, previous: Size? }
+
+// `placed` is sorted, and has just the tips that still matter.
+type Draft { placed: List<TipIndex> = [], score: Score = Score {}, last_link: Size? = none }
+
+// What a draft becomes if this week's call plays the recording at that position, or if there's
+// none.
+type Move { score: Score, last_link: Size?, recording: Size? }
+
+pub fn propose(plan: Plan, max_drafts: Size) -> Proposal {
+  require max_drafts > 0
+
+  spans = spans_of(plan)
+  var drafts: List<Draft> = [Draft {}], links = List<Link>(), is_complete = true
+  for week in plan.first_open..plan.end() {
+    due = due_by_recording(plan, spans, week)
+    if due.is_empty() { continue }
+
+    var moves = best_moves(drafts, due, spans, week).into_list()
+    if moves.size > max_drafts {
+      moves.sort_by(((placed, move)) => promise(placed, move.score, spans, week))
+      moves.truncate(max_drafts)
+      is_complete = false
+    }
+
+    drafts.clear()
+    for (placed, move) in take moves {
+      var last_link = move.last_link
+      if move.recording is some(at) {
+        links.push(Link { week, recording: due.key_at(at), previous: last_link })
+        last_link = links.size - 1
+      }
+
+      drafts.push(Draft { placed, score: move.score, last_link })
+    }
+  }
+
+  best = drafts.min_by(draft => draft.score.rank()) else panic("making no call is always a move")
+  Proposal { calls: calls_of(best, links), is_complete }
+}
+
+fn spans_of(plan: Plan) -> List<Span> {
+  var spans = plan.requests.map((_, tip) => {
+    end = plan.schedule.weeks_before(tip.closes + 1)
+    Span { start: plan.schedule.weeks_before(tip.opens), end, matters_until: end }
+  })
+
+  for at in 0..spans.size {
+    for id in plan.requests.value_at(at).after {
+      earlier = plan.requests.position(id) else continue
+      spans[earlier].matters_until = max(spans[earlier].matters_until, spans[at].end)
+    }
+  }
+
+  spans
+}
+
+fn due_by_recording(plan: Plan, spans: [Span], week: Week) -> Map<Recording, List<Due>> {
+  var due = Map<Recording, List<Due>>()
+  for at, span in spans {
+    if week < span.start or week >= span.end or plan.weeks.has(plan.requests.key_at(at)) {
+      continue
+    }
+
+    tip = plan.requests.value_at(at)
+    if not tip.after.all(id => plan.requests.has(id)) { continue }
+    waits_for: List<TipIndex> = tip.after.filter_map(id => {
+      if plan.is_done_before(id, week) { none } else { plan.requests.position(id) }
+    })
+
+    due.get_or_insert(tip.recording, []).push(Due { tip: at, waits_for })
+  }
+
+  due
+}
+
+// Returns the best way to reach each set of placed tips by the end of the week.
+fn best_moves(
+  drafts: [Draft],
+  due: Map<Recording, List<Due>>,
+  spans: [Span],
+  week: Week,
+) -> Map<List<TipIndex>, Move> {
+  var moves = Map<List<TipIndex>, Move>(), placed = List<TipIndex>()
+  for draft in drafts {
+    kept = draft.placed.filter(tip => spans[tip].matters_until > week + 1)
+    offer(edit moves, kept, Move {
+      score: draft.score,
+      last_link: draft.last_link,
+      recording: none,
+    })
+
+    for at in 0..due.size {
+      var score = Score { ..draft.score, calls: draft.score.calls + 1 }
+      placed.clear()
+
+      // A call carries every tip that it can, since having a tip sooner never rules out another.
+      for option in due.value_at(at) {
+        if draft.placed.has(option.tip) or not option.waits_for.all(tip => draft.placed.has(tip)) {
+          continue
+        }
+
+        score.tips += 1
+        score.delay += week
+        if spans[option.tip].matters_until > week + 1 { placed.push(option.tip) }
+      }
+
+      if score.tips == draft.score.tips { continue }
+      placed.extend(kept)
+      placed.sort()
+      offer(edit moves, placed, Move { score, last_link: draft.last_link, recording: at })
+    }
+  }
+
+  moves
+}
+
+fn offer(edit moves: Map<List<TipIndex>, Move>, placed: [TipIndex], move: Move) {
+  edit best = moves.get_or_insert(placed, move)
+  if move.score.rank() < best.score.rank() { best = move }
+}
+
+// Guesses which drafts will end best, lowest first: those that have let the fewest windows close
+// unused, then those with the most tips, and then those that took the most urgent ones.
+fn promise(placed: [TipIndex], score: Score, spans: [Span], week: Week) -> (Int, Int, Int) {
+  still_open = placed.count(tip => spans[tip].end > week + 1)
+  weeks_to_spare = placed.sum(tip => max(0, spans[tip].end - (week + 1)))
+  (still_open - score.tips, -score.tips, weeks_to_spare)
+}
+
+fn calls_of(draft: Draft, links: [Link]) -> List<(Week, Recording)> {
+  var calls = List<(Week, Recording)>(), next = draft.last_link
+  while next is some(at) {
+    calls.push((links[at].week, links[at].recording))
+    next = links[at].previous
+  }
+
+  calls.reversed()
+}
