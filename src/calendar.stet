@@ -7,7 +7,7 @@ import ./search
 
 pub type Reason =
   | no_call_day          // No weekly slot falls in the window.
-  | too_late             // Some do, but they're all in the past.
+  | too_late             // Some do, but they're all in the past, and none played it.
   | needs(Name)          // This tip that it depends on isn't done in time for any of them.
   | crowded(List<Week>)  // It could go in these weeks, but they play other recordings.
 
@@ -52,15 +52,19 @@ fn reason_for(tip: Request, plan: Plan) -> Reason {
   start = plan.schedule.weeks_before(tip.opens)
   end = plan.schedule.weeks_before(tip.closes + 1)
   if end <= start { return :no_call_day }
-  if end <= plan.first_open { return :too_late }
-  if tip.after.first_where(id => not plan.is_done_before(id, end - 1)) is some(id) {
+
+  // A call that was made is of use only if it played this tip's recording.
+  var usable = List<Week>()
+  for week in start..end {
+    if week >= plan.first_open or plan.schedule.slot(week) == :made(tip.recording) {
+      usable.push(week)
+    }
+  }
+
+  last = usable.last() else return :too_late
+  if tip.after.first_where(id => not plan.is_done_before(id, last)) is some(id) {
     return :needs(id)
   }
 
-  var taken = List<Week>()
-  for week in max(start, plan.first_open)..end {
-    if tip.after.all(id => plan.is_done_before(id, week)) { taken.push(week) }
-  }
-
-  :crowded(taken)
+  :crowded(usable.filter(week => tip.after.all(id => plan.is_done_before(id, week))))
 }

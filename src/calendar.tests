@@ -92,3 +92,8 @@ test "thirty overlapping windows all fit, though not every order can be tried" {
 test "a planting date that's a century off is still planned" {
   expect calendar([("a", tip("A", 36_500, 36_506))]).plan.weeks["a"] == 5215
 }
+
+test "a tip that was heard in its window but out of order is put down to the order" {
+  made = calendar([("a", tip("A", 0, 14)), ("b", tip("B", 0, 6, ["a"]))], [:made("B")], today: 1)
+  expect made.omitted.into_list() == [("b", :needs("a"))]
+}
