@@ -1,4 +1,4 @@
-// crop-calendar TIPS FARMERS [--today DATE]
+// crop-calendar TIPS FARMERS [--today DATE] [--json]
 //
 // Prints a new schedule string for each farmer, and explains the advice that's left out of it.
 import cli
@@ -14,6 +14,7 @@ data Options {
   tips: cli.File,     // a JSON file of tips, with their windows and order
   farmers: cli.File,  // a JSON file of farmers, with their planting dates and schedules
   today: Date?,       // calls before this day are left alone (default: today in Nigeria)
+  json: Bool,         // print a line of JSON for each farmer
 }
 
 Options is cli.Cli {
@@ -57,7 +58,7 @@ fn run(options: Options) -> u8 {
         continue
       }
 
-      print(report.for_people(name))
+      print(if options.json { report.for_programs(name) } else { report.for_people(name) })
     }
   }) catch e {
     fail Failure.lost_output("the output is incomplete: {e.text()}")

@@ -41,6 +41,20 @@ test "a corrected planting date moves only the calls that are still to come" {
   expect Stdout.out.starts_with("bola: CS1;2027-04-05;PLANT*,-,PLANT,-,-,WEED\n")
 }
 
+test "--json prints a line for each farmer" {
+  expect run_with(amina, ["--json", "--today", "2027-04-06"]) == 0
+  expect Stdout.out
+    == [
+      `{"farmer":"amina","schedule":"CS1;2027-04-05;-,-,-,WEED",`,
+      `"calls":[{"date":"2027-04-26","recording":"WEED","status":"planned","tips":["cassava-weed"]}],`,
+      `"omitted":[{"tip":"maize-plant","useful_from":"2027-03-30","useful_to":"2027-04-06",`,
+      `"why":"It's too late for every call in its window."},`,
+      `{"tip":"maize-weed","useful_from":"2027-04-20","useful_to":"2027-04-26",`,
+      `"why":"It has to come after maize-plant, which is left out."}],"is_search_complete":true}`,
+      "\n",
+    ].join("")
+}
+
 test "a farmer whose entry is wrong doesn't stop the others" {
   (entry, why) = each(
     (`{"plantings": {}}`, "give either a schedule or a first_call"),

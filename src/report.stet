@@ -1,4 +1,6 @@
 // What the command says about one farmer: the string, its calls, and the advice left out.
+import format
+import json { Json }
 import time { Date }
 import unicode
 import ./calendar { Calendar, Reason }
@@ -107,4 +109,12 @@ pub fn Report.for_people(self, farmer: Name) -> Text {
   }
 
   text
+}
+
+data JsonLine { farmer: Name, report: format.Flat<Report> }
+
+JsonLine is Json
+
+pub fn Report.for_programs(self, farmer: Name) -> Text {
+  json.encode(JsonLine { farmer, report: format.Flat(self) }) + "\n"
 }
