@@ -34,6 +34,21 @@ pub fn Calendar.new(
   claim if succeeds { identical(result.plan.requests, requests) }
   claim if succeeds { result.plan.recorded == recorded }
 
+  // A tip that depends on no other is left out only if every call to come in its window is taken.
+  // Unlike the type's claim, this one would fail if `can_place` refused too much.
+  claim if succeeds {
+    every id, tip in requests {
+      every week: Week {
+        day = recorded.day(week)
+        is_due = day >= today.day_number() and tip.opens <= day <= tip.closes
+        if is_due and tip.after.is_empty() and result.omitted.has(id) {
+          result.plan.schedule.slot(week) is :made(other) | :planned(other)
+            and other != tip.recording
+        }
+      }
+    }
+  }
+
   var plan = Plan.new(requests, recorded, today)
   plan.fill(plan.first_open)  // Calls that were made count for the tips that they carried.
   proposal = search.propose(plan, max_drafts)

@@ -19,6 +19,37 @@ pub fn parse(source: [u8]) -> Map<Name, Farmer> { json.decode_strict<Map<Name, F
 pub data Refusal { why: Text }
 
 pub fn Farmer.advise(self, tips: Catalog, today: Date) -> Report {
+  // Every tip for a planted crop is shown either in a call or as omitted.
+  claim if succeeds {
+    every id, tip in tips.tips {
+      if @plantings.has(tip.crop) {
+        (any call in result.calls { call.tips.has(id) })
+          != (any omitted in result.omitted { omitted.tip == id })
+      }
+    }
+  }
+
+  // The farmer gets no advice for a crop that they don't grow, or that's too young or old for it.
+  claim if succeeds {
+    every call in result.calls {
+      every id in call.tips {
+        tips.tips.get(id) is some(tip)
+          and @plantings.get(tip.crop) is some(planted)
+          and tip.from_day <= time.days_between(planted, call.date) <= tip.to_day
+      }
+    }
+  }
+
+  // To the old reader, the new string has every call that was made in the recorded one.
+  claim if succeeds and @schedule is some(recorded) {
+    any OldReader.parse(old_text) returned was {
+      old_text == recorded
+        and any OldReader.parse(new_text) returned now {
+          new_text == result.schedule and keeps_calls_made(was, now)
+        }
+    }
+  }
+
   requests = tips.requests(@plantings) catch e {
     fail Refusal {
       why: match e {
@@ -39,6 +70,12 @@ pub fn Farmer.advise(self, tips: Catalog, today: Date) -> Report {
         :misread => "the old reader misreads the new schedule"
       },
     }
+  }
+}
+
+spec fn keeps_calls_made(was: Schedule, now: Schedule) -> Bool {
+  now.first_call == was.first_call and every week, slot in was.slots {
+    if slot is :made(_) { week < now.slots.size and now.slots[week] == slot }
   }
 }
 

@@ -28,6 +28,18 @@ pub fn Report.new(calendar: Calendar) -> Report {
     }
   }
 
+  // Every requested tip is shown either in a call or as omitted.
+  claim if succeeds {
+    every id, _ in calendar.plan.requests {
+      (any call in result.calls { call.tips.has(id) })
+        != (any omitted in result.omitted { omitted.tip == id })
+    }
+  }
+
+  claim if succeeds {
+    every call in result.calls { is_faithful(call, calendar.plan) }
+  }
+
   Report {
     schedule: calendar.plan.schedule.write(),
     calls: calls_in(calendar.plan),
@@ -36,9 +48,26 @@ pub fn Report.new(calendar: Calendar) -> Report {
   }
 }
 
+// A call shows only tips that the plan has on its date.
+spec fn is_faithful(call: Call, plan: Plan) -> Bool {
+  every id in call.tips {
+    plan.weeks.get(id) is some(week) and plan.schedule.day(week) == call.date.day_number()
+  }
+}
+
 fn calls_in(plan: Plan) -> List<Call> {
+  claim every call in result { is_faithful(call, plan) }
+  claim every id, _ in plan.weeks {
+    any call in result { call.tips.has(id) }
+  }
+
   var calls = List<Call>()
   for week, slot in plan.schedule.slots {
+    invariant every call in calls { is_faithful(call, plan) }
+    invariant every id, placed in plan.weeks {
+      placed >= week or any call in calls { call.tips.has(id) }
+    }
+
     (:made(recording) | :planned(recording)) = slot else continue
     status: Status = if slot is :made(_) {
       :made
