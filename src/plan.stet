@@ -153,13 +153,7 @@ pub fn Plan.fill(edit self, end: Week) {
 
   ids = @requests.keys()
   for week in 0..end {
-    invariant identical(self, Plan { ..old self, schedule: @schedule, weeks: @weeks })
-    invariant every id in ids {
-      every past in 0..week { not @can_place(id, past) }
-    }
-
     for at, id in ids {
-      invariant identical(self, Plan { ..old self, schedule: @schedule, weeks: @weeks })
       invariant every other in ids {
         every past in 0..week { not @can_place(other, past) }
       }

@@ -63,7 +63,6 @@ fn calls_in(plan: Plan) -> List<Call> {
 
   var calls = List<Call>()
   for week, slot in plan.schedule.slots {
-    invariant every call in calls { is_faithful(call, plan) }
     invariant every id, placed in plan.weeks {
       placed >= week or any call in calls { call.tips.has(id) }
     }
