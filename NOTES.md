@@ -14,3 +14,14 @@
 5. No tip is overwritten: the week that it's scheduled for plays its recording.
 6. No tip is left out while a call that could carry it is free.
 7. No schedule goes out unless the old reader reads it as it was meant.
+
+## Other rules
+- Among plans with as many tips, the one with the fewest calls wins, and then the one with the earliest advice.
+- Every call that's still to come is planned afresh, so one that was added by hand and isn't in TIPS is dropped.
+- Today's call can be changed until it's marked as made. Earlier slots never change, whether they were made, missed or empty.
+- A tip that was heard in its window and in order isn't repeated. One that was missed, or heard out of order, is scheduled again if there's room.
+- A farmer is refused if a call after today is marked as made, since the string or the date has to be wrong.
+- A farmer keeps the weekday of their first call.
+- A farmer has one planting date for each crop. List a second season as a crop of its own, which can share recordings.
+- A tip may depend on another crop's. It's left out for a farmer who hasn't planted that crop.
+- TIPS is refused if a tip depends on one that doesn't exist, or tips depend on each other in a circle. Either file is refused for an unknown field or a repeated name.
