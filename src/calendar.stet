@@ -34,6 +34,14 @@ pub fn Calendar.new(
   claim if succeeds { identical(result.plan.requests, requests) }
   claim if succeeds { result.plan.recorded == recorded }
 
+  // A week is open unless its day has passed or its call has been made.
+  claim if succeeds {
+    every week: Week {
+      (week < result.plan.first_open)
+        == (recorded.day(week) < today.day_number() or recorded.slot(week) is :made(_))
+    }
+  }
+
   // A tip that depends on no other is left out only if every call to come in its window is taken.
   // Unlike the type's claim, this one would fail if `can_place` refused too much.
   claim if succeeds {

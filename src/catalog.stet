@@ -67,7 +67,11 @@ pub fn Catalog.requests(self, plantings: Map<Name, Date>) -> Map<Name, Request> 
 
   // No other tip is.
   claim if succeeds {
-    every id, _ in result { @tips.get(id) is some(tip) and plantings.has(tip.crop) }
+    every id, request in result {
+      @tips.get(id) is some(tip)
+        and plantings.get(tip.crop) is some(planted)
+        and is_dated(request, tip, planted)
+    }
   }
 
   for crop, _ in plantings {

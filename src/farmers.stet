@@ -6,6 +6,7 @@ import ./catalog { Catalog, Name }
 import ./old_reader { OldReader, Unreadable }
 import ./plan { CallInFuture }
 import ./report { Report }
+import ./rules
 import ./schedule { Schedule }
 
 // A farmer who's already being called has a `schedule`, and a new one has a `first_call`.
@@ -37,6 +38,31 @@ pub fn Farmer.advise(self, tips: Catalog, today: Date) -> Report {
           and @plantings.get(tip.crop) is some(planted)
           and tip.from_day <= time.days_between(planted, call.date) <= tip.to_day
       }
+    }
+  }
+
+  // The report shows the calls that the new string has, as the old reader reads it.
+  claim if succeeds {
+    any OldReader.parse(text) returned now {
+      text == result.schedule and rules.are_calls_of(result.calls, now, today)
+    }
+  }
+
+  // A tip's call plays its recording, and wasn't missed.
+  claim if succeeds {
+    every call in result.calls {
+      every id in call.tips {
+        tips.tips.get(id) is some(tip)
+          and call.recording == tip.recording
+          and call.status != :missed
+      }
+    }
+  }
+
+  // No call to come is there without a tip, which would get it past the rules about tips.
+  claim if succeeds {
+    every call in result.calls {
+      if call.status is :planned { not call.tips.is_empty() }
     }
   }
 

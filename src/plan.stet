@@ -37,6 +37,11 @@ pub type Plan {
     }
   }
 
+  // Every call that's still to come is for some tip.
+  claim every week, slot in @schedule.slots {
+    week < @first_open or slot is :empty or any _, placed in @weeks { placed == week }
+  }
+
   // The past stays as it was recorded, and that includes every call that was made.
   claim @schedule.first_call == @recorded.first_call
   claim every week in 0..@first_open { @schedule.slot(week) == @recorded.slot(week) }

@@ -7,6 +7,7 @@ import ./calendar { Calendar, Reason }
 import ./catalog { Name }
 import ./old_reader { OldReader }
 import ./plan { Plan }
+import ./rules
 import ./schedule { Recording, Week }
 
 pub type Status = made | missed | planned
@@ -36,8 +37,13 @@ pub fn Report.new(calendar: Calendar) -> Report {
     }
   }
 
+  claim if succeeds { shows_calls(result.calls, calendar.plan) }
   claim if succeeds {
-    every call in result.calls { is_faithful(call, calendar.plan) }
+    every call in result.calls {
+      every id in call.tips {
+        calendar.plan.weeks.get(id) is some(week) and is_faithful(call, calendar.plan, week)
+      }
+    }
   }
 
   Report {
@@ -48,24 +54,47 @@ pub fn Report.new(calendar: Calendar) -> Report {
   }
 }
 
-// A call shows only tips that the plan has on its date.
-spec fn is_faithful(call: Call, plan: Plan) -> Bool {
-  every id in call.tips {
-    plan.weeks.get(id) is some(week) and plan.schedule.day(week) == call.date.day_number()
-  }
+// The call is the one that the plan has in that week, with all of that week's tips and no others.
+spec fn is_faithful(call: Call, plan: Plan, week: Int) -> Bool {
+  0 <= week < plan.schedule.slots.size
+    and call.date.day_number() == rules.day_of_slot(plan.schedule, week)
+    and match plan.schedule.slots[week] {
+      :made(recording) => call.recording == recording and call.status is :made
+      :planned(recording) => call.recording == recording
+        and if week < plan.first_open { call.status is :missed } else { call.status is :planned }
+      :empty => false
+    }
+    and (every id in call.tips { plan.weeks.get(id) is some(placed) and placed == week })
+    and every id, placed in plan.weeks { placed != week or call.tips.has(id) }
+}
+
+spec fn shows_calls(calls: [Call], plan: Plan) -> Bool {
+  (every call in calls {
+    any week in 0..plan.schedule.slots.size { is_faithful(call, plan, week) }
+  })
+    and (every week, slot in plan.schedule.slots {
+      slot is :empty or any call in calls { is_faithful(call, plan, week) }
+    })
+    and rules.is_in_date_order(calls)
 }
 
 fn calls_in(plan: Plan) -> List<Call> {
-  claim every call in result { is_faithful(call, plan) }
+  claim shows_calls(result, plan)
   claim every id, _ in plan.weeks {
     any call in result { call.tips.has(id) }
   }
 
   var calls = List<Call>()
   for week, slot in plan.schedule.slots {
-    invariant every id, placed in plan.weeks {
-      placed >= week or any call in calls { call.tips.has(id) }
+    invariant every call in calls {
+      any past in 0..week { is_faithful(call, plan, past) }
     }
+
+    invariant every past in 0..week {
+      plan.schedule.slots[past] is :empty or any call in calls { is_faithful(call, plan, past) }
+    }
+
+    invariant rules.is_in_date_order(calls)
 
     (:made(recording) | :planned(recording)) = slot else continue
     status: Status = if slot is :made(_) {

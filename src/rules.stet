@@ -1,0 +1,43 @@
+// The terms in which `Farmer.advise` states the rules. They look only at what a user has: the two
+// files, the strings as the old reader reads them, and the report. They mustn't call the planner or
+// Schedule's methods, or one slip there would change both the code and its claims.
+import time { Date }
+import ./report { Call }
+import ./schedule { Schedule }
+
+pub spec fn day_of_slot(schedule: Schedule, week: Int) -> Int {
+  schedule.first_call.day_number() + 7 * week
+}
+
+// The call has the date, the recording and the status of that week's slot.
+spec fn is_call_in(call: Call, schedule: Schedule, week: Int, today: Date) -> Bool {
+  0 <= week < schedule.slots.size
+    and call.date.day_number() == day_of_slot(schedule, week)
+    and match schedule.slots[week] {
+      :made(recording) => call.recording == recording and call.status is :made
+      :planned(recording) => call.recording == recording
+        and if call.date.day_number() < today.day_number() {
+          call.status is :missed
+        } else {
+          call.status is :planned
+        }
+      :empty => false
+    }
+}
+
+// The calls are the schedule's slots that aren't empty, each once and in order.
+pub spec fn are_calls_of(calls: [Call], schedule: Schedule, today: Date) -> Bool {
+  (every call in calls {
+    any week in 0..schedule.slots.size { is_call_in(call, schedule, week, today) }
+  })
+    and (every week, slot in schedule.slots {
+      slot is :empty or any call in calls { is_call_in(call, schedule, week, today) }
+    })
+    and is_in_date_order(calls)
+}
+
+pub spec fn is_in_date_order(calls: [Call]) -> Bool {
+  every later, call in calls {
+    every earlier in 0..later { calls[earlier].date.day_number() < call.date.day_number() }
+  }
+}
