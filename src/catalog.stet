@@ -56,23 +56,7 @@ pub data Request { recording: Recording, opens: DayNumber, closes: DayNumber, af
 pub type BadPlanting = unknown_crop(Name) | outside_calendar(Name)
 
 pub fn Catalog.requests(self, plantings: Map<Name, Date>) -> Map<Name, Request> {
-  // Every tip for a planted crop is requested, with its window counted from that crop's date.
-  claim if succeeds {
-    every id, tip in @tips {
-      if plantings.get(tip.crop) is some(planted) {
-        result.get(id) is some(request) and is_dated(request, tip, planted)
-      }
-    }
-  }
-
-  // No other tip is.
-  claim if succeeds {
-    every id, request in result {
-      @tips.get(id) is some(tip)
-        and plantings.get(tip.crop) is some(planted)
-        and is_dated(request, tip, planted)
-    }
-  }
+  claim if succeeds { @are_requests(result, plantings) }
 
   for crop, _ in plantings {
     if not @tips.any((_, tip) => tip.crop == crop) { fail BadPlanting.unknown_crop(crop) }
@@ -85,6 +69,25 @@ pub fn Catalog.requests(self, plantings: Map<Name, Date>) -> Map<Name, Request> 
   }
 
   requests
+}
+
+// Every tip for a planted crop is requested, with its window counted from that crop's date, and no
+// other tip is.
+pub spec fn Catalog.are_requests(
+  self,
+  requests: Map<Name, Request>,
+  plantings: Map<Name, Date>,
+) -> Bool {
+  (every id, tip in @tips {
+    if plantings.get(tip.crop) is some(planted) {
+      requests.get(id) is some(request) and is_dated(request, tip, planted)
+    }
+  })
+    and every id, request in requests {
+      @tips.get(id) is some(tip)
+        and plantings.get(tip.crop) is some(planted)
+        and is_dated(request, tip, planted)
+    }
 }
 
 spec fn is_dated(request: Request, tip: Tip, planted: Date) -> Bool {

@@ -1,13 +1,15 @@
 // The farmers' file, and the way from one farmer's entry to their report.
+part proofs/farmers
+
 import json { Json }
 import time { Date }
 import ./calendar { Calendar }
 import ./catalog { Catalog, Name }
 import ./old_reader { OldReader, Unreadable }
-import ./plan { CallInFuture }
-import ./report { Report }
+import ./plan { CallInFuture, Plan }
+import ./report { Call, Report }
 import ./rules
-import ./schedule { Schedule }
+import ./schedule { Recording, Schedule, Week }
 
 // A farmer who's already being called has a `schedule`, and a new one has a `first_call`.
 pub data Farmer { plantings: Map<Name, Date>, schedule: Text?, first_call: Date? }
@@ -37,6 +39,32 @@ pub fn Farmer.advise(self, tips: Catalog, today: Date) -> Report {
         tips.tips.get(id) is some(tip)
           and @plantings.get(tip.crop) is some(planted)
           and tip.from_day <= time.days_between(planted, call.date) <= tip.to_day
+      }
+    }
+  }
+
+  // A tip comes in a later call than each one that it depends on. If that one is left out, the
+  // farmer has already heard its recording, and its window has closed.
+  claim if succeeds {
+    every call in result.calls {
+      every id in call.tips {
+        tips.tips.get(id) is some(tip) and every earlier in tip.after {
+          rules.is_covered_before(earlier, call.date.day_number(), result.calls, tips, @plantings)
+        }
+      }
+    }
+  }
+
+  // Whatever was left out, two tips that are both shown are never the wrong way round.
+  claim if succeeds {
+    every call in result.calls {
+      every other in result.calls {
+        every id in call.tips {
+          if tips.tips.get(id) is some(tip)
+              and any earlier in tip.after { other.tips.has(earlier) } {
+            time.days_between(other.date, call.date) >= 7
+          }
+        }
       }
     }
   }
@@ -89,7 +117,7 @@ pub fn Farmer.advise(self, tips: Catalog, today: Date) -> Report {
     fail Refusal { why: "the call on {call.date} is marked as made, but today is {today}" }
   }
 
-  Report.new(calendar) catch e {
+  shown = Report.new(calendar) catch e {
     fail Refusal {
       why: match e {
         :unreadable(message) => "the old reader refuses the new schedule: {message}"
@@ -97,6 +125,9 @@ pub fn Farmer.advise(self, tips: Catalog, today: Date) -> Report {
       },
     }
   }
+
+  proof shown_in_order(calendar.plan, shown.calls, tips, @plantings)
+  shown
 }
 
 spec fn keeps_calls_made(was: Schedule, now: Schedule) -> Bool {

@@ -68,7 +68,7 @@ spec fn is_faithful(call: Call, plan: Plan, week: Int) -> Bool {
     and every id, placed in plan.weeks { placed != week or call.tips.has(id) }
 }
 
-spec fn shows_calls(calls: [Call], plan: Plan) -> Bool {
+pub spec fn shows_calls(calls: [Call], plan: Plan) -> Bool {
   (every call in calls {
     any week in 0..plan.schedule.slots.size { is_faithful(call, plan, week) }
   })

@@ -2,6 +2,7 @@
 // files, the strings as the old reader reads them, and the report. They mustn't call the planner or
 // Schedule's methods, or one slip there would change both the code and its claims.
 import time { Date }
+import ./catalog { Catalog, Name }
 import ./report { Call }
 import ./schedule { Schedule }
 
@@ -39,5 +40,25 @@ pub spec fn are_calls_of(calls: [Call], schedule: Schedule, today: Date) -> Bool
 pub spec fn is_in_date_order(calls: [Call]) -> Bool {
   every later, call in calls {
     every earlier in 0..later { calls[earlier].date.day_number() < call.date.day_number() }
+  }
+}
+
+// Says whether the tips that depend on `id` may be played on that day.
+pub spec fn is_covered_before(
+  id: Name,
+  day: Int,
+  calls: [Call],
+  tips: Catalog,
+  plantings: Map<Name, Date>,
+) -> Bool {
+  if any call in calls { call.tips.has(id) } {
+    any call in calls { call.tips.has(id) and call.date.day_number() < day }
+  } else {
+    tips.tips.get(id) is some(tip)
+      and plantings.get(tip.crop) is some(planted)
+      and planted.day_number() + tip.to_day < day
+      and any call in calls {
+        call.status is :made and call.recording == tip.recording and call.date.day_number() < day
+      }
   }
 }

@@ -1,0 +1,73 @@
+// Lemmas that carry a plan's rules over to the report that shows it.
+part of farmers
+
+// The plan is for these tips and plantings, and the calls show it.
+spec fn is_shown(plan: Plan, calls: [Call], tips: Catalog, plantings: Map<Name, Date>) -> Bool {
+  tips.are_requests(plan.requests, plantings) and report.shows_calls(calls, plan)
+}
+
+proof fn shown_where_placed(plan: Plan, calls: [Call], id: Name) {
+  require report.shows_calls(calls, plan)
+  claim (any call in calls { call.tips.has(id) }) == plan.weeks.has(id)
+  claim every call in calls {
+    if call.tips.has(id) {
+      plan.weeks.get(id) is some(week) and call.date.day_number() == plan.schedule.day(week)
+    }
+  }
+}
+
+proof fn shown_as_heard(plan: Plan, calls: [Call], recording: Recording, week: Week) {
+  require report.shows_calls(calls, plan)
+  claim (any heard, slot in plan.recorded.slots {
+    heard < week and slot is :made(played) and played == recording
+  })
+    == any call in calls {
+      call.status is :made
+        and call.recording == recording
+        and call.date.day_number() < plan.schedule.day(week)
+    }
+
+  prove every heard, slot in plan.recorded.slots {
+    if slot is :made(_) { plan.schedule.slot(heard) == slot }
+  }
+
+  prove every heard, slot in plan.schedule.slots {
+    if slot is :made(_) { plan.recorded.slot(heard) == slot }
+  }
+}
+
+// The planner's test of order is neither looser nor stricter than the rule.
+proof fn done_is_covered(
+  plan: Plan,
+  calls: [Call],
+  tips: Catalog,
+  plantings: Map<Name, Date>,
+  id: Name,
+  week: Week,
+) {
+  require is_shown(plan, calls, tips, plantings)
+  claim plan.is_done_before(id, week)
+    == rules.is_covered_before(id, plan.schedule.day(week), calls, tips, plantings)
+
+  shown_where_placed(plan, calls, id)
+  if plan.requests.get(id) is some(tip) { shown_as_heard(plan, calls, tip.recording, week) }
+}
+
+proof fn shown_in_order(plan: Plan, calls: [Call], tips: Catalog, plantings: Map<Name, Date>) {
+  require is_shown(plan, calls, tips, plantings)
+  claim every call in calls {
+    every id in call.tips {
+      tips.tips.get(id) is some(tip) and every earlier in tip.after {
+        rules.is_covered_before(earlier, call.date.day_number(), calls, tips, plantings)
+      }
+    }
+  }
+
+  prove every id, week in plan.weeks {
+    every earlier in plan.requests[id].after {
+      rules.is_covered_before(earlier, plan.schedule.day(week), calls, tips, plantings)
+    }
+  } by {
+    done_is_covered(plan, calls, tips, plantings, earlier, week)
+  }
+}
