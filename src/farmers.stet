@@ -94,13 +94,23 @@ pub fn Farmer.advise(self, tips: Catalog, today: Date) -> Report {
     }
   }
 
-  // To the old reader, the new string has every call that was made in the recorded one.
+  // To the old reader, the new string has every call that was made in the recorded one. The rest of
+  // the past is the same too, and no other call is marked as made.
   claim if succeeds and @schedule is some(recorded) {
     any OldReader.parse(old_text) returned was {
       old_text == recorded
         and any OldReader.parse(new_text) returned now {
-          new_text == result.schedule and keeps_calls_made(was, now)
+          new_text == result.schedule
+            and rules.keeps_calls_made(was, now)
+            and rules.changes_only_calls_to_come(was, now, today)
         }
+    }
+  }
+
+  // A new farmer's string starts on the date that was asked for, and has no made or missed call.
+  claim if succeeds and @schedule is none {
+    any OldReader.parse(text) returned now {
+      text == result.schedule and @first_call == now.first_call and rules.has_no_past(now, today)
     }
   }
 
@@ -128,12 +138,6 @@ pub fn Farmer.advise(self, tips: Catalog, today: Date) -> Report {
 
   proof shown_in_order(calendar.plan, shown.calls, tips, @plantings)
   shown
-}
-
-spec fn keeps_calls_made(was: Schedule, now: Schedule) -> Bool {
-  now.first_call == was.first_call and every week, slot in was.slots {
-    if slot is :made(_) { week < now.slots.size and now.slots[week] == slot }
-  }
 }
 
 fn Farmer.recorded(self) -> Schedule {

@@ -4,10 +4,36 @@
 import time { Date }
 import ./catalog { Catalog, Name }
 import ./report { Call }
-import ./schedule { Schedule }
+import ./schedule { Schedule, Slot, Week }
 
 pub spec fn day_of_slot(schedule: Schedule, week: Int) -> Int {
   schedule.first_call.day_number() + 7 * week
+}
+
+spec fn slot_in(schedule: Schedule, week: Week) -> Slot { schedule.slots.get(week) else :empty }
+
+pub spec fn keeps_calls_made(was: Schedule, now: Schedule) -> Bool {
+  now.first_call == was.first_call and every week, slot in was.slots {
+    if slot is :made(_) { week < now.slots.size and now.slots[week] == slot }
+  }
+}
+
+// A slot whose day has passed, or whose call has been made, is as it was. No other is marked as
+// made.
+pub spec fn changes_only_calls_to_come(was: Schedule, now: Schedule, today: Date) -> Bool {
+  every week: Week {
+    if day_of_slot(was, week) < today.day_number() or slot_in(was, week) is :made(_) {
+      slot_in(now, week) == slot_in(was, week)
+    } else {
+      slot_in(now, week) is not :made(_)
+    }
+  }
+}
+
+pub spec fn has_no_past(schedule: Schedule, today: Date) -> Bool {
+  every week, slot in schedule.slots {
+    slot is :empty or (slot is :planned(_) and day_of_slot(schedule, week) >= today.day_number())
+  }
 }
 
 // The call has the date, the recording and the status of that week's slot.
