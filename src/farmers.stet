@@ -32,6 +32,19 @@ pub fn Farmer.advise(self, tips: Catalog, today: Date) -> Report {
     }
   }
 
+  // No tip is shown in two calls, or omitted twice.
+  claim if succeeds { rules.shows_no_tip_twice(result) }
+
+  // Only tips for a planted crop are shown as omitted, each with its own window.
+  claim if succeeds {
+    every omitted in result.omitted {
+      tips.tips.get(omitted.tip) is some(tip)
+        and @plantings.get(tip.crop) is some(planted)
+        and time.days_between(planted, omitted.useful_from) == tip.from_day
+        and time.days_between(planted, omitted.useful_to) == tip.to_day
+    }
+  }
+
   // The farmer gets no advice for a crop that they don't grow, or that's too young or old for it.
   claim if succeeds {
     every call in result.calls {

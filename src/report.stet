@@ -37,6 +37,8 @@ pub fn Report.new(calendar: Calendar) -> Report {
     }
   }
 
+  claim if succeeds { rules.shows_no_tip_twice(result) }
+  claim if succeeds { shows_omissions(result.omitted, calendar.plan) }
   claim if succeeds { shows_calls(result.calls, calendar.plan) }
   claim if succeeds {
     every call in result.calls {
@@ -110,6 +112,16 @@ fn calls_in(plan: Plan) -> List<Call> {
   }
 
   calls
+}
+
+// Each is a requested tip that the plan has no week for, with its window.
+pub spec fn shows_omissions(omissions: [Omission], plan: Plan) -> Bool {
+  every omitted in omissions {
+    not plan.weeks.has(omitted.tip)
+      and plan.requests.get(omitted.tip) is some(tip)
+      and omitted.useful_from.day_number() == tip.opens
+      and omitted.useful_to.day_number() == tip.closes
+  }
 }
 
 fn omission(id: Name, reason: Reason, plan: Plan) -> Omission {

@@ -3,7 +3,7 @@
 // Schedule's methods, or one slip there would change both the code and its claims.
 import time { Date }
 import ./catalog { Catalog, Name }
-import ./report { Call }
+import ./report { Call, Report }
 import ./schedule { Schedule, Slot, Week }
 
 pub spec fn day_of_slot(schedule: Schedule, week: Int) -> Int {
@@ -87,4 +87,15 @@ pub spec fn is_covered_before(
         call.status is :made and call.recording == tip.recording and call.date.day_number() < day
       }
   }
+}
+
+pub spec fn shows_no_tip_twice(report: Report) -> Bool {
+  (every later, call in report.calls {
+    every earlier in 0..later {
+      every id in call.tips { not report.calls[earlier].tips.has(id) }
+    }
+  })
+    and every later, omitted in report.omitted {
+      every earlier in 0..later { report.omitted[earlier].tip != omitted.tip }
+    }
 }
