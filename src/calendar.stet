@@ -43,7 +43,8 @@ pub fn Calendar.new(
   }
 
   // A tip that depends on no other is left out only if every call to come in its window is taken.
-  // Unlike the type's claim, this one would fail if `can_place` refused too much.
+  // Unlike the type's claim, this one would fail if `can_place` refused too much. `Farmer.advise`
+  // claims the same of every tip.
   claim if succeeds {
     every id, tip in requests {
       every week: Week {

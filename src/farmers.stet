@@ -89,6 +89,17 @@ pub fn Farmer.advise(self, tips: Catalog, today: Date) -> Report {
     }
   }
 
+  // No tip is left out while a call in its window, after those that it depends on, could carry it.
+  claim if succeeds {
+    any OldReader.parse(text) returned now {
+      text == result.schedule and every omitted in result.omitted {
+        every week: Week {
+          not rules.could_carry(now, week, omitted.tip, result.calls, tips, @plantings, today)
+        }
+      }
+    }
+  }
+
   // A tip's call plays its recording, and wasn't missed.
   claim if succeeds {
     every call in result.calls {
@@ -150,6 +161,7 @@ pub fn Farmer.advise(self, tips: Catalog, today: Date) -> Report {
   }
 
   proof shown_in_order(calendar.plan, shown.calls, tips, @plantings)
+  proof no_room_is_shown(calendar, shown.calls, tips, @plantings, today)
   shown
 }
 

@@ -4,7 +4,7 @@
 import time { Date }
 import ./catalog { Catalog, Name }
 import ./report { Call, Report }
-import ./schedule { Schedule, Slot, Week }
+import ./schedule { Recording, Schedule, Slot, Week }
 
 pub spec fn day_of_slot(schedule: Schedule, week: Int) -> Int {
   schedule.first_call.day_number() + 7 * week
@@ -87,6 +87,34 @@ pub spec fn is_covered_before(
         call.status is :made and call.recording == tip.recording and call.date.day_number() < day
       }
   }
+}
+
+// That week's call played the recording, or is still to come and has no other.
+spec fn is_free_for(recording: Recording, schedule: Schedule, week: Week, today: Date) -> Bool {
+  is_to_come = day_of_slot(schedule, week) >= today.day_number()
+  match slot_in(schedule, week) {
+    :made(played) => played == recording
+    :planned(playing) => playing == recording and is_to_come
+    :empty => is_to_come
+  }
+}
+
+// Says whether the tip could go in that week's call without breaking a rule or moving another tip.
+pub spec fn could_carry(
+  schedule: Schedule,
+  week: Week,
+  id: Name,
+  calls: [Call],
+  tips: Catalog,
+  plantings: Map<Name, Date>,
+  today: Date,
+) -> Bool {
+  day = day_of_slot(schedule, week)
+  tips.tips.get(id) is some(tip)
+    and plantings.get(tip.crop) is some(planted)
+    and tip.from_day <= day - planted.day_number() <= tip.to_day
+    and is_free_for(tip.recording, schedule, week, today)
+    and every earlier in tip.after { is_covered_before(earlier, day, calls, tips, plantings) }
 }
 
 pub spec fn shows_no_tip_twice(report: Report) -> Bool {

@@ -71,3 +71,34 @@ proof fn shown_in_order(plan: Plan, calls: [Call], tips: Catalog, plantings: Map
     done_is_covered(plan, calls, tips, plantings, earlier, week)
   }
 }
+
+proof fn no_room_is_shown(
+  calendar: Calendar,
+  calls: [Call],
+  tips: Catalog,
+  plantings: Map<Name, Date>,
+  today: Date,
+) {
+  spec plan = calendar.plan
+
+  require is_shown(plan, calls, tips, plantings)
+  require every week: Week {
+    (week < plan.first_open)
+      == (plan.recorded.day(week) < today.day_number() or plan.recorded.slot(week) is :made(_))
+  }
+
+  claim every id, _ in calendar.omitted {
+    every week: Week {
+      not rules.could_carry(plan.schedule, week, id, calls, tips, plantings, today)
+    }
+  } by {
+    prove every earlier in plan.requests[id].after {
+      plan.is_done_before(earlier, week)
+        == rules.is_covered_before(earlier, plan.schedule.day(week), calls, tips, plantings)
+    } by {
+      done_is_covered(plan, calls, tips, plantings, earlier, week)
+    }
+
+    prove not plan.can_place(id, week)
+  }
+}
