@@ -2,6 +2,7 @@
 import time { Date }
 import ./catalog { Name, Request }
 import ./plan { Plan }
+import ./rules
 import ./schedule { Schedule, Week }
 import ./search
 
@@ -31,6 +32,7 @@ pub fn Calendar.new(
   today: Date,
   max_drafts: Size = search.default_max_drafts,
 ) -> Calendar {
+  claim fails == rules.has_call_made_after(recorded, today)
   claim if succeeds { identical(result.plan.requests, requests) }
   claim if succeeds { result.plan.recorded == recorded }
 
@@ -64,12 +66,20 @@ pub fn Calendar.new(
   for (week, recording) in proposal.calls { plan.play(recording, week) }
   plan.fill(plan.end())  // A search that dropped drafts may have left room.
 
+  omitted = left_out_of(plan)
+  Calendar { plan, omitted, is_search_complete: proposal.is_complete }
+}
+
+fn left_out_of(plan: Plan) -> Map<Name, Reason> {
+  claim every id, _ in plan.requests { plan.weeks.has(id) != result.has(id) }
+  claim every id, _ in result { plan.requests.has(id) }
+
   var omitted = Map<Name, Reason>()
   for id, tip in plan.requests {
     if not plan.weeks.has(id) { omitted[id] = reason_for(tip, plan) }
   }
 
-  Calendar { plan, omitted, is_search_complete: proposal.is_complete }
+  omitted
 }
 
 fn reason_for(tip: Request, plan: Plan) -> Reason {

@@ -2,6 +2,7 @@
 import graph
 import json { Json }
 import time { Date, DayNumber }
+import ./rules
 import ./schedule { Recording }
 
 // The name of a tip, a crop or a farmer.
@@ -57,6 +58,7 @@ pub type BadPlanting = unknown_crop(Name) | outside_calendar(Name)
 
 pub fn Catalog.requests(self, plantings: Map<Name, Date>) -> Map<Name, Request> {
   claim if succeeds { @are_requests(result, plantings) }
+  claim if fails { rules.has_bad_planting(plantings, self) }
 
   for crop, _ in plantings {
     if not @tips.any((_, tip) => tip.crop == crop) { fail BadPlanting.unknown_crop(crop) }

@@ -138,6 +138,18 @@ pub fn Farmer.advise(self, tips: Catalog, today: Date) -> Report {
     }
   }
 
+  // The claims above would let it refuse everyone. It refuses only for a fault in the entry, or
+  // because the old reader doesn't accept a string.
+  claim if fails {
+    (@schedule is none) == (@first_call is none)
+      or rules.has_bad_planting(@plantings, tips)
+      or OldReader.parse failed _
+      or Schedule.write failed _
+      or any OldReader.parse(text) returned was {
+        @schedule is some(recorded) and text == recorded and rules.has_call_made_after(was, today)
+      }
+  }
+
   requests = tips.requests(@plantings) catch e {
     fail Refusal {
       why: match e {

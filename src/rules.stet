@@ -127,3 +127,22 @@ pub spec fn shows_no_tip_twice(report: Report) -> Bool {
       every earlier in 0..later { report.omitted[earlier].tip != omitted.tip }
     }
 }
+
+// A crop has no tips, or its date puts a window outside the calendar.
+pub spec fn has_bad_planting(plantings: Map<Name, Date>, tips: Catalog) -> Bool {
+  (any crop, _ in plantings {
+    every _, tip in tips.tips { tip.crop != crop }
+  })
+    or any _, tip in tips.tips {
+      plantings.get(tip.crop) is some(planted)
+        and (planted.day_number() + tip.from_day < Date { year: 0, month: 1, day: 1 }.day_number()
+          or planted.day_number() + tip.to_day
+            > Date { year: 9999, month: 12, day: 31 }.day_number())
+    }
+}
+
+pub spec fn has_call_made_after(schedule: Schedule, today: Date) -> Bool {
+  any week, slot in schedule.slots {
+    slot is :made(_) and day_of_slot(schedule, week) > today.day_number()
+  }
+}

@@ -41,6 +41,10 @@ pub fn Schedule.write(self) -> Text {
     any OldReader.parse(text) returned understood { text == result and understood == self }
   }
 
+  claim if fails {
+    OldReader.parse failed _ or any OldReader.parse(_) returned understood { understood != self }
+  }
+
   text = @unchecked_text()
   understood = OldReader.parse(text) catch e { fail Rejected.unreadable(e.message) }
   if understood != self { fail Rejected.misread }
