@@ -1,4 +1,4 @@
-// Compares the planner with a model that tries every way to give each tip a week, in small random
+// Compares the planner with a model that tries every way to give each tip a week, in random
 // seasons. The model is written from the rules in NOTES.md, and calls none of the planner's code.
 import random
 import ./calendar { Calendar, Reason }
@@ -6,29 +6,35 @@ import ./catalog { Name, Request }
 import ./helpers { day, recorded, tip }
 import ./schedule { Recording, Slot }
 
-const week_count = 5
-const recordings: List<Recording> = ["A", "B", "C"]
+const recordings: List<Recording> = ["A", "B", "C", "D", "E", "F", "G"]
+
+// The most that a random season has of each. Today is one of its first `days`, which start a week
+// before the first call.
+type Limits { tips: Int, weeks: Int, recordings: Int, days: Int }
+
+const small = Limits { tips: 5, weeks: 5, recordings: 3, days: 28 }
+const large = Limits { tips: 14, weeks: 12, recordings: 7, days: 42 }
 
 // Days count from the first call, and tips are named by their positions.
 type Tip { recording: Recording, opens: Int, closes: Int, after: List<Int> }
-type Season { tips: List<Tip>, slots: List<Slot>, today: Int }
+type Season { tips: List<Tip>, slots: List<Slot>, today: Int, week_count: Int }
 
-fn random_season(seed: u64) -> Season {
+fn random_season(seed: u64, limits: Limits) -> Season {
   var rng = random.new(seed), tips = List<Tip>(), slots = List<Slot>()
-  for at in 0..1 + rng.below(5) {
-    opens = rng.below(30) - 7
+  for at in 0..1 + rng.below(limits.tips) {
+    opens = rng.below(7 * limits.weeks - 5) - 7
     var after = List<Int>()
     for earlier in 0..at {
-      if rng.below(4) == 0 { after.push(earlier) }
+      if rng.below(limits.tips - 1) == 0 { after.push(earlier) }
     }
 
-    closes = min(opens + rng.below(30), 7 * week_count - 1)
-    tips.push(Tip { recording: recordings[rng.below(3)], opens, closes, after })
+    closes = min(opens + rng.below(30), 7 * limits.weeks - 1)
+    tips.push(Tip { recording: recordings[rng.below(limits.recordings)], opens, closes, after })
   }
 
-  today = rng.below(28) - 7
-  for week in 0..rng.below(week_count + 1) {
-    recording = recordings[rng.below(3)]
+  today = rng.below(limits.days) - 7
+  for week in 0..rng.below(limits.weeks + 1) {
+    recording = recordings[rng.below(limits.recordings)]
     slots.push(match rng.below(4) {
       0 => :empty
       1 | 2 if 7 * week <= today => :made(recording)
@@ -36,7 +42,7 @@ fn random_season(seed: u64) -> Season {
     })
   }
 
-  Season { tips, slots, today }
+  Season { tips, slots, today, week_count: limits.weeks }
 }
 
 fn Season.was_heard(self, recording: Recording, week: Int) -> Bool {
@@ -53,19 +59,28 @@ fn Season.may_follow(self, earlier: Int, week: Int, weeks: [Int?]) -> Bool {
   needed.closes < 7 * week and List.filled_by(week, n => @was_heard(needed.recording, n)).has(true)
 }
 
-fn Season.allows(self, weeks: [Int?]) -> Bool {
-  for at, own in @tips {
-    week = weeks[at] else continue
-    if 7 * week < own.opens or 7 * week > own.closes { return false }
-    if @is_past(week) and not @was_heard(own.recording, week) { return false }
-    if not own.after.all(earlier => @may_follow(earlier, week, weeks)) { return false }
-    for other in 0..at {
-      if weeks[other] == week and @tips[other].recording != own.recording { return false }
-    }
+// Says whether one more tip may have that week, given the weeks of the tips before it.
+fn Season.allows_next(self, weeks: [Int?], week: Int) -> Bool {
+  own = @tips[weeks.size]
+  if 7 * week < own.opens or 7 * week > own.closes { return false }
+  if @is_past(week) and not @was_heard(own.recording, week) { return false }
+  if not own.after.all(earlier => @may_follow(earlier, week, weeks)) { return false }
+  for other, taken in weeks {
+    if taken == week and @tips[other].recording != own.recording { return false }
   }
 
   true
 }
+
+fn Season.allows(self, weeks: [Int?]) -> Bool {
+  for at, placed in weeks {
+    if placed is some(week) and not @allows_next(weeks[..at], week) { return false }
+  }
+
+  true
+}
+
+fn Season.all_weeks(self) -> List<Int> { List.filled_by(@week_count, week => Int(week)) }
 
 // The fewest tips left out, then the fewest new calls, and then the earliest weeks.
 fn Season.cost(self, weeks: [Int?]) -> (Int, Int, Int) {
@@ -83,6 +98,16 @@ fn Season.least_cost(self, weeks: List<Int?>) -> (Int, Int, Int)? {
   choices.filter_map(choice => @least_cost(weeks + [choice])).min()
 }
 
+// Looks for an allowed plan that costs less, in seasons that are too large for `least_cost`. No
+// part of a cost ever falls as tips are added, so it gives up on a start that already costs as
+// much.
+fn Season.can_beat(self, cost: (Int, Int, Int), weeks: List<Int?> = []) -> Bool {
+  if @cost(weeks) >= cost { return false }
+  if weeks.size == @tips.size { return true }
+  @all_weeks().any(week => @allows_next(weeks, week) and @can_beat(cost, weeks + [week]))
+    or @can_beat(cost, weeks + [none])
+}
+
 fn Season.planned(self, max_drafts: Size) -> Calendar {
   // Tips are listed last first, so that they come before the ones they depend on.
   var requests = Map<Name, Request>()
@@ -98,7 +123,7 @@ fn Season.weeks_in(self, made: Calendar) -> List<Int?> {
 }
 
 fn Season.is_true(self, reason: Reason, own: Tip, weeks: [Int?]) -> Bool {
-  in_window = [0, 1, 2, 3, 4].filter(week => own.opens <= 7 * week <= own.closes)
+  in_window = @all_weeks().filter(week => own.opens <= 7 * week <= own.closes)
   usable = in_window.filter(week => not @is_past(week) or @was_heard(own.recording, week))
   match reason {
     :no_call_day => in_window.is_empty()
@@ -115,16 +140,64 @@ fn Season.is_true(self, reason: Reason, own: Tip, weeks: [Int?]) -> Bool {
 }
 
 test "no allowed plan is better" (seed: u64) {
-  season = random_season(seed)
+  season = random_season(seed, small)
   made = season.planned(1000)
   weeks = season.weeks_in(made)
   expect made.is_search_complete and season.allows(weeks)
   expect season.cost(weeks) == season.least_cost([])
 }
 
+test "the quicker model finds a better plan exactly when there is one" (seed: u64) {
+  season = random_season(seed, small)
+  (left_out, calls, delay) = season.least_cost([]) else panic("leaving every tip out is allowed")
+  expect not season.can_beat((left_out, calls, delay))
+  expect season.can_beat((left_out, calls, delay + 1))
+}
+
+test "no allowed plan is better in a large season" {
+  set_time_limit(120s)
+  for seed in 0..3000 {
+    season = random_season(u64(seed), large)
+    made = season.planned(1000)
+    weeks = season.weeks_in(made)
+    expect made.is_search_complete and season.allows(weeks)
+    expect not season.can_beat(season.cost(weeks))
+  }
+}
+
+// Builds a year's season around a plan that has every tip, and returns that plan's weeks too.
+fn season_with_room_for_all(seed: u64) -> (Season, List<Int?>) {
+  var rng = random.new(seed), tips = List<Tip>(), weeks = List<Int?>()
+  for week in 0..52 {
+    recording = recordings[rng.below(recordings.size)]
+    earlier_count = tips.size
+    for _ in 0..rng.below(4) {
+      var after = List<Int>()
+      if earlier_count > 0 and rng.below(3) == 0 {
+        after.push(earlier_count - 1 - rng.below(min(earlier_count, 6)))
+      }
+
+      opens = 7 * week - rng.below(18)
+      tips.push(Tip { recording, opens, closes: 7 * week + rng.below(18), after })
+      weeks.push(week)
+    }
+  }
+
+  (Season { tips, slots: [], today: 0, week_count: 54 }, weeks)
+}
+
+test "in a year of about eighty tips, a plan that's known to fit them all is matched" (seed: u64) {
+  (season, known) = season_with_room_for_all(seed)
+  made = season.planned(1000)
+  weeks = season.weeks_in(made)
+  expect season.allows(known) and season.allows(weeks)
+  expect made.is_search_complete and season.cost(weeks) <= season.cost(known)
+}
+
 test "even after a short search, the plan is allowed and its reasons are true" {
-  for seed in 0..5000 {
-    season = random_season(u64(seed))
+  (limits, season_count) = each((small, 5000), (large, 1000))
+  for seed in 0..season_count {
+    season = random_season(u64(seed), limits)
     made = season.planned(if seed % 2 == 0 { 1 } else { 1000 })
     weeks = season.weeks_in(made)
     expect season.allows(weeks)
