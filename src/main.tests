@@ -1,6 +1,8 @@
 // These tests run main on a fake disk, with the real Python reader.
 import system { FakeDisk, FakeEnv, FakeLog, FakeStdout }
 import tasks
+import ./farm { Farm }
+import ./model
 
 with Env = FakeEnv.new(),
   Fs, Disk = FakeDisk.new(),
@@ -101,6 +103,42 @@ test "today is Nigeria's, an hour ahead of UTC" {
     each(("2027-04-05T22:59:00Z", "PLANT,-,-,WEED"), ("2027-04-05T23:00:00Z", "-,-,-,WEED"))
   Clock.now.answer_next(time.parse(now) else panic("that's a time"))
   expect run_with(amina, []) == 0 and Stdout.out.starts_with("amina: CS1;2027-04-05;{calls}\n")
+}
+
+// Returns what main prints for the farm's files.
+fn output_for(farm: Farm, options: List<Text>) -> Text {
+  Fs.files["tips"] = farm.tips_file().into_bytes()
+  Fs.files["farmers"] = farm.farmers_file().into_bytes()
+  Env.arguments = options + ["--today", "{farm.today()}", "tips", "farmers"]
+  Stdout.out.clear()
+  expect main() == 0
+  Stdout.out.utf8() else panic("the output is text")
+}
+
+test "from the files to the last word printed, a random farm gets what the model says" {
+  set_time_limit(120s)
+  limits = each(model.small, model.large)
+  var everything = ""
+  for seed in 0..1000 {
+    farm = Farm.random(u64(seed), limits)
+    line = output_for(farm, ["--json"])
+
+    // Several plans may be best, so the model judges the program's and then works out the rest.
+    weeks = farm.weeks_in(line)
+    expect farm.season.allows(weeks) and not farm.season.can_beat(farm.season.cost(weeks))
+    expect line == farm.json_for(weeks)
+    text = output_for(farm, [])
+    expect text == farm.text_for(weeks)
+    everything += text
+  }
+
+  // The farms have to reach each thing that a report can say.
+  for words in [
+    "None of the", "too late", "isn't played until", "which is left out", "hasn't planted",
+    "is taken", "did hear", " made ", " missed ", "-02-29",
+  ] {
+    expect everything.count(words) >= 10
+  }
 }
 
 // Changes one byte of the tips, or truncates them there.

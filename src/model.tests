@@ -10,16 +10,23 @@ const recordings: List<Recording> = ["A", "B", "C", "D", "E", "F", "G"]
 
 // The most that a random season has of each. Today is one of its first `days`, which start a week
 // before the first call.
-type Limits { tips: Int, weeks: Int, recordings: Int, days: Int }
+pub data Limits { tips: Int, weeks: Int, recordings: Int, days: Int }
 
-const small = Limits { tips: 5, weeks: 5, recordings: 3, days: 28 }
-const large = Limits { tips: 14, weeks: 12, recordings: 7, days: 42 }
+pub const small = Limits { tips: 5, weeks: 5, recordings: 3, days: 28 }
+pub const large = Limits { tips: 14, weeks: 12, recordings: 7, days: 42 }
 
 // Days count from the first call, and tips are named by their positions.
-type Tip { recording: Recording, opens: Int, closes: Int, after: List<Int> }
-type Season { tips: List<Tip>, slots: List<Slot>, today: Int, week_count: Int }
+pub data Tip {
+  recording: Recording,
+  opens: Int,
+  closes: Int,
+  after: List<Int>,
+  is_planted: Bool = true,
+}
 
-fn random_season(seed: u64, limits: Limits) -> Season {
+pub data Season { tips: List<Tip>, slots: List<Slot>, today: Int, week_count: Int }
+
+pub fn random_season(seed: u64, limits: Limits) -> Season {
   var rng = random.new(seed), tips = List<Tip>(), slots = List<Slot>()
   for at in 0..1 + rng.below(limits.tips) {
     opens = rng.below(7 * limits.weeks - 5) - 7
@@ -45,24 +52,26 @@ fn random_season(seed: u64, limits: Limits) -> Season {
   Season { tips, slots, today, week_count: limits.weeks }
 }
 
-fn Season.was_heard(self, recording: Recording, week: Int) -> Bool {
+pub fn Season.was_heard(self, recording: Recording, week: Int) -> Bool {
   week < @slots.size and @slots[week] == :made(recording)
 }
 
-fn Season.is_past(self, week: Int) -> Bool {
+pub fn Season.is_past(self, week: Int) -> Bool {
   7 * week < @today or recordings.any(recording => @was_heard(recording, week))
 }
 
-fn Season.may_follow(self, earlier: Int, week: Int, weeks: [Int?]) -> Bool {
+pub fn Season.may_follow(self, earlier: Int, week: Int, weeks: [Int?]) -> Bool {
   if weeks[earlier] is some(earlier_week) { return earlier_week < week }
   needed = @tips[earlier]
-  needed.closes < 7 * week and List.filled_by(week, n => @was_heard(needed.recording, n)).has(true)
+  needed.is_planted
+    and needed.closes < 7 * week
+    and List.filled_by(week, n => @was_heard(needed.recording, n)).has(true)
 }
 
 // Says whether one more tip may have that week, given the weeks of the tips before it.
 fn Season.allows_next(self, weeks: [Int?], week: Int) -> Bool {
   own = @tips[weeks.size]
-  if 7 * week < own.opens or 7 * week > own.closes { return false }
+  if not own.is_planted or 7 * week < own.opens or 7 * week > own.closes { return false }
   if @is_past(week) and not @was_heard(own.recording, week) { return false }
   if not own.after.all(earlier => @may_follow(earlier, week, weeks)) { return false }
   for other, taken in weeks {
@@ -72,7 +81,7 @@ fn Season.allows_next(self, weeks: [Int?], week: Int) -> Bool {
   true
 }
 
-fn Season.allows(self, weeks: [Int?]) -> Bool {
+pub fn Season.allows(self, weeks: [Int?]) -> Bool {
   for at, placed in weeks {
     if placed is some(week) and not @allows_next(weeks[..at], week) { return false }
   }
@@ -80,10 +89,10 @@ fn Season.allows(self, weeks: [Int?]) -> Bool {
   true
 }
 
-fn Season.all_weeks(self) -> List<Int> { List.filled_by(@week_count, week => Int(week)) }
+pub fn Season.all_weeks(self) -> List<Int> { List.filled_by(@week_count, week => Int(week)) }
 
 // The fewest tips left out, then the fewest new calls, and then the earliest weeks.
-fn Season.cost(self, weeks: [Int?]) -> (Int, Int, Int) {
+pub fn Season.cost(self, weeks: [Int?]) -> (Int, Int, Int) {
   used = weeks.filter_map(week => week)
   (weeks.size - used.size, Set.of(used).count(week => not @is_past(week)), used.sum())
 }
@@ -101,7 +110,7 @@ fn Season.least_cost(self, weeks: List<Int?>) -> (Int, Int, Int)? {
 // Looks for an allowed plan that costs less, in seasons that are too large for `least_cost`. No
 // part of a cost ever falls as tips are added, so it gives up on a start that already costs as
 // much.
-fn Season.can_beat(self, cost: (Int, Int, Int), weeks: List<Int?> = []) -> Bool {
+pub fn Season.can_beat(self, cost: (Int, Int, Int), weeks: List<Int?> = []) -> Bool {
   if @cost(weeks) >= cost { return false }
   if weeks.size == @tips.size { return true }
   @all_weeks().any(week => @allows_next(weeks, week) and @can_beat(cost, weeks + [week]))

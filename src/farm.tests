@@ -1,0 +1,221 @@
+// Writes one of the model's seasons as a user's two files, and works out every word that the
+// command should print for it. Like the model, it calls none of the program's code.
+import json { Json }
+import random
+import time { Date }
+import ./helpers { date }
+import ./model { Limits, Season }
+import ./schedule { Recording }
+
+const crops: List<Text> = ["maize", "cassava", "yam"]
+
+pub type Farm {
+  pub season: Season,
+  first_call: Date,
+  crop_of: List<Int>,   // for each tip
+  planted: List<Int?>,  // for each crop, in days from the first call
+  listed: List<Int>,    // the tips, in the file's order
+  is_new: Bool,
+}
+
+pub fn Farm.random(seed: u64, limits: Limits) -> Farm {
+  var season = model.random_season(seed, limits), rng = random.new(~seed)
+  crop_of = List.filled_by(season.tips.size, _ => Int(rng.below(crops.size)))
+  planted: List<Int?> = List.filled_by(crops.size, crop => {
+    if crop_of.has(crop) and rng.below(8) > 0 { rng.below(120) - 90 } else { none }
+  })
+
+  for at, crop in crop_of { season.tips[at].is_planted = planted[crop] is not none }
+  var listed = List.filled_by(season.tips.size, at => Int(at))
+  rng.shuffle(edit listed)
+
+  // Seasons start on any weekday, and many cross a new year or a leap day.
+  first_call = date("2027-11-15").plus_days(rng.below(110)) else panic("that's in the calendar")
+  is_new = rng.below(4) == 0
+  if is_new { season.slots.clear() }
+  Farm { season, first_call, crop_of, planted, listed, is_new }
+}
+
+fn Farm.date_of(self, day: Int) -> Date {
+  @first_call.plus_days(day) else panic("that's in the calendar")
+}
+
+pub fn Farm.today(self) -> Date { @date_of(@season.today) }
+
+fn Farm.name(self, tip: Int) -> Text { "{crops[@crop_of[tip]]}-{tip}" }
+
+fn Farm.names(self, tips: [Int]) -> List<Text> { tips.map(tip => @name(tip)) }
+
+data Entry is Json { crop: Text, recording: Text, from_day: Int, to_day: Int, after: List<Text> }
+
+pub fn Farm.tips_file(self) -> Text {
+  var entries = Map<Text, Entry>()
+  for at in @listed {
+    tip = @season.tips[at]
+    planted = @planted[@crop_of[at]] else 0
+    entries[@name(at)] = Entry {
+      crop: crops[@crop_of[at]],
+      recording: tip.recording,
+      from_day: tip.opens - planted,
+      to_day: tip.closes - planted,
+      after: @names(tip.after),
+    }
+  }
+
+  json.encode(entries)
+}
+
+pub fn Farm.farmers_file(self) -> Text {
+  var plantings = Map<Text, Date>()
+  for crop, planted in @planted {
+    if planted is some(day) { plantings[crops[crop]] = @date_of(day) }
+  }
+
+  calls = if @is_new {
+    "\"first_call\": \"{@first_call}\""
+  } else {
+    "\"schedule\": \"{@string(List.filled_by(@season.slots.size, week => @recorded_slot(week)))}\""
+  }
+
+  "\{\"ada\": \{\"plantings\": {json.encode(plantings)}, {calls}}}"
+}
+
+fn Farm.recorded_slot(self, week: Int) -> Text {
+  match @season.slots.get(week) else :empty {
+    :empty => "-"
+    :planned(recording) => "{recording}"
+    :made(recording) => "{recording}*"
+  }
+}
+
+fn Farm.string(self, slots: [Text]) -> Text { "CS1;{@first_call};{slots.join(",")}" }
+
+// Returns each tip's week, as a line of the program's JSON has it.
+pub fn Farm.weeks_in(self, line: Str) -> List<Int?> {
+  var weeks = Map<Text, Int>()
+  report = json.parse(line)
+  for call in report.at("calls").items() {
+    week = time.days_between(@first_call, date(call.at("date").text())) / 7
+    for tip in call.at("tips").items() { weeks[tip.text()] = week }
+  }
+
+  List.filled_by(@season.tips.size, tip => weeks.get(@name(tip)))
+}
+
+fn Farm.recording_in(self, week: Int, weeks: [Int?]) -> Recording? {
+  @season.tips[try weeks.find(week)].recording
+}
+
+// The past as it was recorded, and then the plan's calls.
+fn Farm.new_slots(self, weeks: [Int?]) -> List<Text> {
+  past_count =
+    @season.all_weeks().count(week => week < @season.slots.size and @season.is_past(week))
+  end = weeks.filter_map(week => week.map(used => used + 1)).max() else 0
+  List.filled_by(max(past_count, end), week => {
+    if @season.is_past(week) {
+      @recorded_slot(week)
+    } else if @recording_in(week, weeks) is some(recording) {
+      "{recording}"
+    } else {
+      "-"
+    }
+  })
+}
+
+data Call is Json { date: Date, recording: Text, status: Text, tips: List<Text> }
+data Omission is Json { tip: Text, useful_from: Date, useful_to: Date, why: Text }
+
+fn Farm.calls(self, weeks: [Int?]) -> List<Call> {
+  var calls = List<Call>()
+  for week, slot in @new_slots(weeks) {
+    if slot == "-" { continue }
+    calls.push(Call {
+      date: @date_of(7 * week),
+      recording: slot.trim_suffix("*"),
+      status: if slot.ends_with("*") {
+        "made"
+      } else if @season.is_past(week) {
+        "missed"
+      } else {
+        "planned"
+      },
+      tips: @names(@listed.filter(tip => weeks[tip] == week)),
+    })
+  }
+
+  calls
+}
+
+fn Farm.omissions(self, weeks: [Int?]) -> List<Omission> {
+  @listed.filter(at => @season.tips[at].is_planted and weeks[at] is none).map(at => {
+    tip = @season.tips[at]
+    var why = @reason(tip, weeks)
+    if @season.all_weeks().first_where(week => @season.was_heard(tip.recording, week))
+        is some(week) {
+      why += " The farmer did hear {tip.recording} on {@date_of(7 * week)}."
+    }
+
+    Omission {
+      tip: @name(at),
+      useful_from: @date_of(tip.opens),
+      useful_to: @date_of(tip.closes),
+      why,
+    }
+  })
+}
+
+fn Farm.reason(self, tip: model.Tip, weeks: [Int?]) -> Text {
+  in_window = @season.all_weeks().filter(week => tip.opens <= 7 * week <= tip.closes)
+  if in_window.is_empty() {
+    return "None of the farmer's weekly calls falls in its window."
+  }
+
+  usable =
+    in_window.filter(week => not @season.is_past(week) or @season.was_heard(tip.recording, week))
+  if usable.is_empty() { return "It's too late for every call in its window." }
+
+  for earlier in tip.after {
+    if usable.any(week => @season.may_follow(earlier, week, weeks)) { continue }
+    start = "It has to come after {@name(earlier)}, which"
+    if weeks[earlier] is some(week) { return "{start} isn't played until {@date_of(7 * week)}." }
+    if @season.tips[earlier].is_planted { return "{start} is left out." }
+    return "{start} is for a crop that this farmer hasn't planted."
+  }
+
+  var taken = List<Text>()
+  for week in usable {
+    if not tip.after.all(earlier => @season.may_follow(earlier, week, weeks)) { continue }
+    recording = @recording_in(week, weeks) else panic("the best plan would use a free week")
+    taken.push("{@date_of(7 * week)} by {recording}")
+  }
+
+  "Every call that it could use is taken: {taken.join(", ")}."
+}
+
+pub fn Farm.json_for(self, weeks: [Int?]) -> Text {
+  json.object()
+      .put("farmer", "ada")
+      .put("schedule", @string(@new_slots(weeks)))
+      .put("calls", @calls(weeks))
+      .put("omitted", @omissions(weeks))
+      .put("is_search_complete", true)
+      .finish()
+    + "\n"
+}
+
+pub fn Farm.text_for(self, weeks: [Int?]) -> Text {
+  var text = "ada: {@string(@new_slots(weeks))}\n"
+  calls = @calls(weeks)
+  width = calls.map(call => call.status.size).max() else 0
+  for call in calls {
+    row = "  {call.date}  {call.status.pad_end(width)}  {call.recording}  {call.tips.join(", ")}"
+    text += "{row.trim_end()}\n"
+  }
+
+  for omitted in @omissions(weeks) {
+    text += "  Left out: {omitted.tip}, useful {omitted.useful_from} to {omitted.useful_to}.\n"
+    text += "    {omitted.why}\n"
+  }
+
+  text
+}
