@@ -2,7 +2,9 @@
 import system { FakeDisk, FakeEnv, FakeLog, FakeStdout }
 import tasks
 import ./farm { Farm }
+import ./helpers
 import ./model
+import ./old_reader { OldReader }
 
 with Env = FakeEnv.new(),
   Fs, Disk = FakeDisk.new(),
@@ -19,8 +21,12 @@ const tips = `
 
 const amina = `"amina": {"plantings": {"maize": "2027-04-06", "cassava": "2027-04-14"}, "first_call": "2027-04-05"}`
 
-fn run_with(entries: Str, options: List<Text> = ["--today", "2027-04-06"]) -> u8 {
-  Fs.files["tips"] = copy tips.bytes
+fn run_with(
+  entries: Str,
+  options: List<Text> = ["--today", "2027-04-06"],
+  catalog: Str = tips,
+) -> u8 {
+  Fs.files["tips"] = copy catalog.bytes
   Fs.files["farmers"] = concat(["\{{entries}}"])
   Env.arguments = options + ["tips", "farmers"]
   main()
@@ -96,6 +102,27 @@ test "a farmers' file that can't be understood gives no schedules" {
     each("{amina}, {amina}", amina.replace("cassava", "maize"), amina.replace("04-06", "02-30"))
   expect run_with(entries) == 2 and Stdout.out == ""
   expect Log.lines[0].starts_with("crop-calendar: farmers: ")
+}
+
+test "a tips file that can't be used gives no schedules" {
+  (part, replacement, why) = each(
+    (`["maize-plant"]`, `["burn"]`, "maize-weed comes after burn, which isn't a tip"),
+    (`"to_day": 0`, `"to_day": -8`, "from_day is after to_day"),
+  )
+
+  expect run_with(amina, catalog: tips.replace(part, replacement)) == 2 and Stdout.out == ""
+  expect Log.lines[0].starts_with("crop-calendar: tips: ") and Log.lines[0].contains(why)
+}
+
+test "a string that the old reader misreads isn't printed" {
+  OldReader.parse.answer_next(helpers.recorded([]))
+  expect run_with(amina) == 1 and Stdout.out == ""
+  expect Log.lines == ["crop-calendar: amina: the old reader misreads the new schedule"]
+}
+
+test "the last call in the calendar can be planned" {
+  late = `"late": {"plantings": {"cassava": "9999-12-18"}, "first_call": "9999-12-24"}`
+  expect run_with(late) == 0 and Stdout.out.starts_with("late: CS1;9999-12-24;-,WEED\n")
 }
 
 test "today is Nigeria's, an hour ahead of UTC" {
