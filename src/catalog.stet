@@ -24,7 +24,30 @@ pub data Tip {
 
 Tip is Json
 
-pub type Catalog { pub readonly tips: Map<Name, Tip> }
+// A tip's prerequisites are the tips that it depends on, directly or through others, sorted by
+// name.
+pub type Catalog {
+  pub readonly tips: Map<Name, Tip>,
+  pub readonly prerequisites: Map<Name, List<Name>>,
+}
+  claim are_prerequisites(@prerequisites, @tips)
+
+// Each list has the tips that its own comes after, their prerequisites, and nothing else.
+spec fn are_prerequisites(lists: Map<Name, List<Name>>, tips: Map<Name, Tip>) -> Bool {
+  every id, list in lists {
+    tips.get(id) is some(tip)
+      and (every earlier in tip.after {
+        list.has(earlier)
+          and lists.get(earlier) is some(theirs)
+          and every name in theirs { list.has(name) }
+      })
+      and every name in list {
+        any earlier in tip.after {
+          name == earlier or (lists.get(earlier) is some(theirs) and theirs.has(name))
+        }
+      }
+  }
+}
 
 pub data BadOrder { message: Text }
 
@@ -44,11 +67,51 @@ pub fn Catalog.new(take tips: Map<Name, Tip>) -> Catalog {
     }
   }
 
-  if graph.dependency_order(tips.keys(), edges) is :cycle(ids) {
-    fail BadOrder { message: "these tips depend on each other in a circle: {ids.join(", ")}" }
+  match graph.dependency_order(tips.keys(), edges) {
+    :cycle(ids) => fail BadOrder {
+      message: "these tips depend on each other in a circle: {ids.join(", ")}",
+    }
+    :sorted(ids) => Catalog { prerequisites: prerequisites_of(tips, ids), tips }
+  }
+}
+
+// `order` has each tip once, after those that it depends on.
+fn prerequisites_of(tips: Map<Name, Tip>, order: [Name]) -> Map<Name, List<Name>> {
+  claim are_prerequisites(result, tips)
+
+  var lists = Map<Name, List<Name>>()
+  for id in order {
+    invariant are_prerequisites(lists, tips)
+
+    if lists.has(id) { panic("a tip is in the order twice") }
+    lists[id] = with_prerequisites(tips[id].after, lists)
   }
 
-  Catalog { tips }
+  lists
+}
+
+fn with_prerequisites(after: [Name], lists: Map<Name, List<Name>>) -> List<Name> {
+  claim every earlier in after {
+    result.has(earlier)
+      and lists.get(earlier) is some(theirs)
+      and every name in theirs { result.has(name) }
+  }
+
+  claim every name in result {
+    any earlier in after {
+      name == earlier or (lists.get(earlier) is some(theirs) and theirs.has(name))
+    }
+  }
+
+  var names = List<Name>()
+  for earlier in after {
+    names.push(earlier)
+    names.extend(lists[earlier])
+  }
+
+  names.sort()
+  names.dedup()
+  names
 }
 
 // A tip with one farmer's dates. It's useful from the day `opens` through the day `closes`.

@@ -55,3 +55,21 @@ test "a mistake in a tip is refused" {
   expect refusal(`"stems"`, `"weed"`).contains("twice")
   expect refusal(`"stems"`, `"a\nb"`).contains("must be one line")
 }
+
+test "a tip's prerequisites include those of the tips that it comes after, each once" {
+  var tips = Map<Name, Tip>()
+  order: List<(Name, List<Name>)> = [
+    ("top", ["right", "left"]),
+    ("left", ["base"]),
+    ("base", []),
+    ("right", ["base"]),
+    ("apart", []),
+  ]
+  for (id, after) in order {
+    tips[id] = Tip { crop: "maize", recording: "A", from_day: 0, to_day: 0, after }
+  }
+
+  prerequisites = Catalog.new(tips).prerequisites
+  expect prerequisites["top"] == ["base", "left", "right"] and prerequisites["left"] == ["base"]
+  expect prerequisites["base"].is_empty() and prerequisites["apart"].is_empty()
+}
