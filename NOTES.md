@@ -4,11 +4,12 @@
 - **What does the real schedule string look like?** The spec doesn't say, so legacy/call_schedule.py defines one. It has one slot a week, and the dialer marks each call that it has made. If the real one differs, that module and src/schedule.stet are what change.
 - **Is a tip more important than another?** The spec has no priorities, so every tip counts the same when they don't all fit.
 - **Does a call count if a corrected planting date puts it outside the tip's window?** We say no. The call stays, and the tip is scheduled again or listed as omitted. The tips that depend on it may go ahead once its window has closed, since the farmer did hear it.
+- **Does a tip depend on the tips behind the ones that it lists?** We say yes. Say urea is after NPK, NPK is after planting, and the farmer heard NPK out of order. Urea then waits until the planting tip has been played or its window has closed, even if that leaves urea out. In generated seasons with corrected dates, this leaves out about one more tip in 850, and without it the order was broken for about one farmer in 500.
 - **May a shared recording be played when only one of its tips is due?** We say yes. The call counts only for the tips that are due, though the farmer might apply it to another crop.
 
 ## What must always hold
 1. A tip is never scheduled outside its useful window.
-2. A tip is never scheduled before one that it depends on.
+2. A tip is never scheduled before one that it depends on, directly or through others.
 3. Every requested tip is either scheduled or listed as omitted, with the reason.
 4. Calls already made stay exactly as recorded, even when a planting date is corrected.
 5. No tip is overwritten: the week that it's scheduled for plays its recording.

@@ -52,7 +52,10 @@ pub fn Calendar.new(
       every week: Week {
         day = recorded.day(week)
         is_due = day >= today.day_number() and tip.opens <= day <= tip.closes
-        if is_due and tip.after.is_empty() and result.omitted.has(id) {
+        if is_due
+            and tip.after.is_empty()
+            and tip.prerequisites.is_empty()
+            and result.omitted.has(id) {
           result.plan.schedule.slot(week) is :made(other) | :planned(other)
             and other != tip.recording
         }
@@ -96,9 +99,6 @@ fn reason_for(tip: Request, plan: Plan) -> Reason {
   }
 
   last = usable.last() else return :too_late
-  if tip.after.first_where(id => not plan.is_done_before(id, last)) is some(id) {
-    return :needs(id)
-  }
-
-  :crowded(usable.filter(week => tip.after.all(id => plan.is_done_before(id, week))))
+  if plan.first_awaited(tip, last) is some(id) { return :needs(id) }
+  :crowded(usable.filter(week => plan.first_awaited(tip, week) is none))
 }

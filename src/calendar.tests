@@ -97,3 +97,33 @@ test "a tip that was heard in its window but out of order is put down to the ord
   made = calendar([("a", tip("A", 0, 14)), ("b", tip("B", 0, 6, ["a"]))], [:made("B")], today: 1)
   expect made.omitted.into_list() == [("b", :needs("a"))]
 }
+
+test "a tip that was heard out of order doesn't let the next overtake the one before it" {
+  (closes, calls): (Int, List<Slot>) = each(
+    (28, [:planned("A"), :planned("C")]),
+    (14, [:planned("A")]),  // There's no room for both in order.
+  )
+
+  made = calendar(
+    [
+      ("c", tip("C", 14, closes, ["b"], ["a"])),
+      ("b", tip("B", 7, 13, ["a"])),
+      ("a", tip("A", 0, 35)),
+    ],
+    [:planned("A"), :made("B")],
+    today: 8,
+  )
+
+  expect made.plan.schedule.slots[2..] == calls
+  expect made.omitted.get("c") == if closes == 14 { :needs("a") } else { none }
+}
+
+test "a tip that was heard out of order lets the next go ahead once it's too late for the first" {
+  made = calendar(
+    [("a", tip("A", 0, 6)), ("b", tip("B", 7, 13, ["a"])), ("c", tip("C", 14, 20, ["b"], ["a"]))],
+    [:planned("A"), :made("B")],
+    today: 8,
+  )
+
+  expect made.plan.schedule.slots[2..] == [:planned("C")]
+}

@@ -115,7 +115,13 @@ fn with_prerequisites(after: [Name], lists: Map<Name, List<Name>>) -> List<Name>
 }
 
 // A tip with one farmer's dates. It's useful from the day `opens` through the day `closes`.
-pub data Request { recording: Recording, opens: DayNumber, closes: DayNumber, after: List<Name> }
+pub data Request {
+  recording: Recording,
+  opens: DayNumber,
+  closes: DayNumber,
+  after: List<Name>,
+  prerequisites: List<Name>,
+}
 
 pub type BadPlanting = unknown_crop(Name) | outside_calendar(Name)
 
@@ -129,8 +135,14 @@ pub fn Catalog.requests(self, plantings: Map<Name, Date>) -> Map<Name, Request> 
 
   var requests = Map<Name, Request>()
   for id, tip in @tips {
+    invariant every done, own in @tips {
+      if not _rest.has(done) and plantings.has(own.crop) { requests.has(done) }
+    }
+
+    invariant every done, request in requests { @is_request(done, request, plantings) }
+
     planted = plantings.get(tip.crop) else continue
-    requests[id] = tip.dated(planted) else fail BadPlanting.outside_calendar(id)
+    requests[id] = tip.dated(planted, @prerequisites[id]) else fail BadPlanting.outside_calendar(id)
   }
 
   requests
@@ -144,15 +156,21 @@ pub spec fn Catalog.are_requests(
   plantings: Map<Name, Date>,
 ) -> Bool {
   (every id, tip in @tips {
-    if plantings.get(tip.crop) is some(planted) {
-      requests.get(id) is some(request) and is_dated(request, tip, planted)
-    }
-  })
-    and every id, request in requests {
-      @tips.get(id) is some(tip)
-        and plantings.get(tip.crop) is some(planted)
-        and is_dated(request, tip, planted)
-    }
+    if plantings.has(tip.crop) { requests.has(id) }
+  }) and every id, request in requests { @is_request(id, request, plantings) }
+}
+
+pub spec fn Catalog.is_request(
+  self,
+  id: Name,
+  request: Request,
+  plantings: Map<Name, Date>,
+) -> Bool {
+  @tips.get(id) is some(tip)
+    and plantings.get(tip.crop) is some(planted)
+    and is_dated(request, tip, planted)
+    and @prerequisites.get(id) is some(list)
+    and request.prerequisites == list
 }
 
 spec fn is_dated(request: Request, tip: Tip, planted: Date) -> Bool {
@@ -162,8 +180,8 @@ spec fn is_dated(request: Request, tip: Tip, planted: Date) -> Bool {
     and request.closes == planted.day_number() + tip.to_day
 }
 
-fn Tip.dated(self, planted: Date) -> Request? {
+fn Tip.dated(self, planted: Date, prerequisites: List<Name>) -> Request? {
   opens = try DayNumber.of(planted.day_number() + @from_day)
   closes = try DayNumber.of(planted.day_number() + @to_day)
-  Request { recording: @recording, opens, closes, after: @after }
+  Request { recording: @recording, opens, closes, after: @after, prerequisites }
 }

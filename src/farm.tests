@@ -174,8 +174,12 @@ fn Farm.reason(self, tip: model.Tip, weeks: [Int?]) -> Text {
     in_window.filter(week => not @season.is_past(week) or @season.was_heard(tip.recording, week))
   if usable.is_empty() { return "It's too late for every call in its window." }
 
-  for earlier in tip.after {
-    if usable.any(week => @season.may_follow(earlier, week, weeks)) { continue }
+  // It names one that the tip lists if it can, and otherwise the first by name.
+  listed =
+    tip.after.filter(earlier => not usable.any(week => @season.may_follow(earlier, week, weeks)))
+  behind = @season.chain_behind(tip)
+    .filter(earlier => usable.all(week => @season.could_come_after(earlier, week, weeks)))
+  if (listed + behind.sorted_by(earlier => @name(earlier))).first() is some(earlier) {
     start = "It has to come after {@name(earlier)}, which"
     if weeks[earlier] is some(week) { return "{start} isn't played until {@date_of(7 * week)}." }
     if @season.tips[earlier].is_planted { return "{start} is left out." }
@@ -184,7 +188,7 @@ fn Farm.reason(self, tip: model.Tip, weeks: [Int?]) -> Text {
 
   var taken = List<Text>()
   for week in usable {
-    if not tip.after.all(earlier => @season.may_follow(earlier, week, weeks)) { continue }
+    if not @season.is_in_order(tip, week, weeks) { continue }
     recording = @recording_in(week, weeks) else panic("the best plan would use a free week")
     taken.push("{@date_of(7 * week)} by {recording}")
   }

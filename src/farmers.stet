@@ -82,6 +82,19 @@ pub fn Farmer.advise(self, tips: Catalog, today: Date) -> Report {
     }
   }
 
+  // That goes for a tip that it depends on through others too.
+  claim if succeeds {
+    every call in result.calls {
+      every id in call.tips {
+        tips.prerequisites.get(id) is some(list) and every earlier in list {
+          every other in result.calls {
+            if other.tips.has(earlier) { other.date.day_number() < call.date.day_number() }
+          }
+        }
+      }
+    }
+  }
+
   // The report shows the calls that the new string has, as the old reader reads it.
   claim if succeeds {
     any OldReader.parse(text) returned now {
@@ -172,7 +185,9 @@ pub fn Farmer.advise(self, tips: Catalog, today: Date) -> Report {
     }
   }
 
+  proof shown_as_requested(calendar.plan, shown.calls, tips, @plantings)
   proof shown_in_order(calendar.plan, shown.calls, tips, @plantings)
+  proof shown_after_prerequisites(calendar.plan, shown.calls, tips, @plantings)
   proof no_room_is_shown(calendar, shown.calls, tips, @plantings, today)
   shown
 }

@@ -12,8 +12,20 @@ pub fn day(days_from_first_call: Int) -> Date {
 }
 
 // The window is in days from the first call, so week 2's call is on day 14.
-pub fn tip(recording: Recording, opens: Int, closes: Int, after: List<Name> = []) -> Request {
-  Request { recording, opens: day(opens).day_number(), closes: day(closes).day_number(), after }
+pub fn tip(
+  recording: Recording,
+  opens: Int,
+  closes: Int,
+  after: List<Name> = [],
+  indirectly_after: List<Name> = [],
+) -> Request {
+  Request {
+    recording,
+    opens: day(opens).day_number(),
+    closes: day(closes).day_number(),
+    after,
+    prerequisites: after + indirectly_after,
+  }
 }
 
 pub fn recorded(slots: List<Slot>) -> Schedule { Schedule { first_call: first_call(), slots } }

@@ -68,12 +68,28 @@ pub fn Season.may_follow(self, earlier: Int, week: Int, weeks: [Int?]) -> Bool {
     and List.filled_by(week, n => @was_heard(needed.recording, n)).has(true)
 }
 
+// The tips that this one depends on, directly or through others.
+pub fn Season.chain_behind(self, own: Tip) -> List<Int> {
+  own.after + own.after.flat_map(earlier => @chain_behind(@tips[earlier]))
+}
+
+// Says whether the tip is in that week or a later one, or has no week and could still have one.
+pub fn Season.could_come_after(self, earlier: Int, week: Int, weeks: [Int?]) -> Bool {
+  if weeks[earlier] is some(earlier_week) { return earlier_week >= week }
+  @tips[earlier].is_planted and @tips[earlier].closes >= 7 * week
+}
+
+pub fn Season.is_in_order(self, own: Tip, week: Int, weeks: [Int?]) -> Bool {
+  own.after.all(earlier => @may_follow(earlier, week, weeks))
+    and not @chain_behind(own).any(earlier => @could_come_after(earlier, week, weeks))
+}
+
 // Says whether one more tip may have that week, given the weeks of the tips before it.
 fn Season.allows_next(self, weeks: [Int?], week: Int) -> Bool {
   own = @tips[weeks.size]
   if not own.is_planted or 7 * week < own.opens or 7 * week > own.closes { return false }
   if @is_past(week) and not @was_heard(own.recording, week) { return false }
-  if not own.after.all(earlier => @may_follow(earlier, week, weeks)) { return false }
+  if not @is_in_order(own, week, weeks) { return false }
   for other, taken in weeks {
     if taken == week and @tips[other].recording != own.recording { return false }
   }
@@ -121,7 +137,13 @@ fn Season.planned(self, max_drafts: Size) -> Calendar {
   // Tips are listed last first, so that they come before the ones they depend on.
   var requests = Map<Name, Request>()
   for at, own in reverse @tips {
-    requests["{at}"] = tip(own.recording, own.opens, own.closes, own.after.map(n => "{n}"))
+    requests["{at}"] = tip(
+      own.recording,
+      own.opens,
+      own.closes,
+      own.after.map(n => "{n}"),
+      @chain_behind(own).map(n => "{n}"),
+    )
   }
 
   Calendar.new(requests, recorded(@slots), day(@today), max_drafts)
@@ -138,12 +160,15 @@ fn Season.is_true(self, reason: Reason, own: Tip, weeks: [Int?]) -> Bool {
     :no_call_day => in_window.is_empty()
     :too_late => not in_window.is_empty() and usable.is_empty()
     :needs(id) => id.to_int() is some(earlier)
-      and own.after.has(earlier)
       and not usable.is_empty()
-      and not usable.any(week => @may_follow(earlier, week, weeks))
+      and if own.after.has(earlier) {
+        not usable.any(week => @may_follow(earlier, week, weeks))
+      } else {
+        @chain_behind(own).has(earlier)
+          and usable.all(week => @could_come_after(earlier, week, weeks))
+      }
     :crowded(taken) => not taken.is_empty()
-      and taken.map(week => Int(week))
-        == usable.filter(week => own.after.all(earlier => @may_follow(earlier, week, weeks)))
+      and taken.map(week => Int(week)) == usable.filter(week => @is_in_order(own, week, weeks))
       and taken.all(week => weeks.has(week))
   }
 }

@@ -28,6 +28,15 @@ pub type Plan {
     }
   }
 
+  // Nor is it scheduled while one that it depends on through others could still follow it.
+  claim every id, week in @weeks {
+    @requests.get(id) is some(tip) and every earlier in tip.prerequisites {
+      if @requests.get(earlier) is some(needed) and needed.closes >= @schedule.day(week) {
+        @weeks.get(earlier) is some(earlier_week) and earlier_week < week
+      }
+    }
+  }
+
   // No tip is overwritten, or counted in a call that was missed.
   claim every id, week in @weeks {
     @requests.get(id) is some(tip) and match @schedule.slot(week) {
@@ -101,6 +110,19 @@ pub fn Plan.is_done_before(self, id: Name, week: Week) -> Bool {
   tip.closes < @schedule.day(week) and @first_heard(tip.recording) is some(heard) and heard < week
 }
 
+// Says whether the tip could still be played in that week or a later one. A tip that was heard out
+// of order lets the next go ahead, but not before its own prerequisites have had their turn.
+pub fn Plan.is_pending(self, id: Name, week: Week) -> Bool {
+  if @weeks.get(id) is some(scheduled) { return scheduled >= week }
+  @requests.get(id) is some(tip) and tip.closes >= @schedule.day(week)
+}
+
+// Returns a tip that has to be played before this one can go in that week, if there is one.
+pub fn Plan.first_awaited(self, tip: Request, week: Week) -> Name? {
+  tip.after.first_where(id => not @is_done_before(id, week))
+    else tip.prerequisites.first_where(id => @is_pending(id, week))
+}
+
 fn Plan.can_play(self, recording: Recording, week: Week) -> Bool {
   match @schedule.slot(week) {
     :made(played) => played == recording
@@ -115,6 +137,7 @@ pub fn Plan.can_place(self, id: Name, week: Week) -> Bool {
     and not @weeks.has(id)
     and @can_play(tip.recording, week)
     and tip.after.all(earlier => @is_done_before(earlier, week))
+    and tip.prerequisites.all(earlier => not @is_pending(earlier, week))
 }
 
 // Schedules a tip for that week, in the same call as any others that have its recording.

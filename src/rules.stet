@@ -89,6 +89,22 @@ pub spec fn is_covered_before(
   }
 }
 
+// The tip was played before that day, or can't be played from then on.
+pub spec fn is_over_before(
+  id: Name,
+  day: Int,
+  calls: [Call],
+  tips: Catalog,
+  plantings: Map<Name, Date>,
+) -> Bool {
+  if tips.tips.get(id) is some(tip) and plantings.get(tip.crop) is some(planted) {
+    planted.day_number() + tip.to_day < day
+      or any call in calls { call.tips.has(id) and call.date.day_number() < day }
+  } else {
+    true
+  }
+}
+
 // That week's call played the recording, or is still to come and has no other.
 spec fn is_free_for(recording: Recording, schedule: Schedule, week: Week, today: Date) -> Bool {
   is_to_come = day_of_slot(schedule, week) >= today.day_number()
@@ -115,6 +131,9 @@ pub spec fn could_carry(
     and tip.from_day <= day - planted.day_number() <= tip.to_day
     and is_free_for(tip.recording, schedule, week, today)
     and every earlier in tip.after { is_covered_before(earlier, day, calls, tips, plantings) }
+    and if tips.prerequisites.get(id) is some(list) {
+      every earlier in list { is_over_before(earlier, day, calls, tips, plantings) }
+    }
 }
 
 pub spec fn shows_no_tip_twice(report: Report) -> Bool {

@@ -64,6 +64,11 @@ def run(tips, farmers, today):
     return reports
 
 
+def chain_behind(tips, id):
+    """Returns the tips that this one depends on, directly or through others."""
+    return set(tips[id]["after"]).union(*(chain_behind(tips, earlier) for earlier in tips[id]["after"]))
+
+
 def check(tips, plantings, report, today):
     schedule = read_schedule(report["schedule"])
     played = {days_after(schedule.first_call, 7 * week): call for week, call in enumerate(schedule.slots) if call}
@@ -78,6 +83,7 @@ def check(tips, plantings, report, today):
         age = (day - plantings[tip["crop"]]).days
         assert tip["from_day"] <= age <= tip["to_day"]
         assert played[day].recording == tip["recording"] and (played[day].made or day >= today)
+        assert all(days[earlier] < day for earlier in chain_behind(tips, id) if earlier in days)
         for earlier in tip["after"]:
             if earlier in days:
                 assert days[earlier] < day

@@ -16,6 +16,22 @@ proof fn shown_where_placed(plan: Plan, calls: [Call], id: Name) {
   }
 }
 
+proof fn shown_as_requested(plan: Plan, calls: [Call], tips: Catalog, plantings: Map<Name, Date>) {
+  require is_shown(plan, calls, tips, plantings)
+  claim every call in calls {
+    every id in call.tips {
+      tips.tips.get(id) is some(tip)
+        and plantings.get(tip.crop) is some(planted)
+        and tip.from_day <= time.days_between(planted, call.date) <= tip.to_day
+        and call.recording == tip.recording
+        and call.status != :missed
+    }
+  } by {
+    shown_where_placed(plan, calls, id)
+    prove tips.is_request(id, plan.requests[id], plantings)
+  }
+}
+
 proof fn shown_as_heard(plan: Plan, calls: [Call], recording: Recording, week: Week) {
   require report.shows_calls(calls, plan)
   claim (any heard, slot in plan.recorded.slots {
@@ -72,6 +88,33 @@ proof fn shown_in_order(plan: Plan, calls: [Call], tips: Catalog, plantings: Map
   }
 }
 
+proof fn shown_after_prerequisites(
+  plan: Plan,
+  calls: [Call],
+  tips: Catalog,
+  plantings: Map<Name, Date>,
+) {
+  require is_shown(plan, calls, tips, plantings)
+  claim every call in calls {
+    every id in call.tips {
+      tips.prerequisites.get(id) is some(list) and every earlier in list {
+        every other in calls {
+          if other.tips.has(earlier) { other.date.day_number() < call.date.day_number() }
+        }
+      }
+    }
+  } by {
+    shown_where_placed(plan, calls, id)
+    prove every earlier in plan.requests[id].prerequisites {
+      every other in calls {
+        if other.tips.has(earlier) { other.date.day_number() < call.date.day_number() }
+      }
+    } by {
+      shown_where_placed(plan, calls, earlier)
+    }
+  }
+}
+
 proof fn no_room_is_shown(
   calendar: Calendar,
   calls: [Call],
@@ -97,6 +140,13 @@ proof fn no_room_is_shown(
         == rules.is_covered_before(earlier, plan.schedule.day(week), calls, tips, plantings)
     } by {
       done_is_covered(plan, calls, tips, plantings, earlier, week)
+    }
+
+    prove every earlier in plan.requests[id].prerequisites {
+      plan.is_pending(earlier, week)
+        != rules.is_over_before(earlier, plan.schedule.day(week), calls, tips, plantings)
+    } by {
+      shown_where_placed(plan, calls, earlier)
     }
 
     prove not plan.can_place(id, week)
