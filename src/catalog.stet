@@ -160,12 +160,7 @@ pub spec fn Catalog.are_requests(
   }) and every id, request in requests { @is_request(id, request, plantings) }
 }
 
-pub spec fn Catalog.is_request(
-  self,
-  id: Name,
-  request: Request,
-  plantings: Map<Name, Date>,
-) -> Bool {
+spec fn Catalog.is_request(self, id: Name, request: Request, plantings: Map<Name, Date>) -> Bool {
   @tips.get(id) is some(tip)
     and plantings.get(tip.crop) is some(planted)
     and is_dated(request, tip, planted)

@@ -28,7 +28,6 @@ proof fn shown_as_requested(plan: Plan, calls: [Call], tips: Catalog, plantings:
     }
   } by {
     shown_where_placed(plan, calls, id)
-    prove tips.is_request(id, plan.requests[id], plantings)
   }
 }
 
@@ -42,14 +41,6 @@ proof fn shown_as_heard(plan: Plan, calls: [Call], recording: Recording, week: W
         and call.recording == recording
         and call.date.day_number() < plan.schedule.day(week)
     }
-
-  prove every heard, slot in plan.recorded.slots {
-    if slot is :made(_) { plan.schedule.slot(heard) == slot }
-  }
-
-  prove every heard, slot in plan.schedule.slots {
-    if slot is :made(_) { plan.recorded.slot(heard) == slot }
-  }
 }
 
 // The planner's test of order is neither looser nor stricter than the rule.
