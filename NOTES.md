@@ -15,6 +15,7 @@
 5. No tip is overwritten: the week that it's scheduled for plays its recording.
 6. No tip is left out while a call that could carry it is free.
 7. No schedule goes out unless the old reader reads it as it was meant.
+8. The report shows exactly the calls that the string has, and every call to come is for some tip.
 
 ## Other rules
 - Among plans with as many tips, the one with the fewest calls wins, and then the one with the earliest advice.

@@ -34,7 +34,7 @@ bola: CS1;2027-03-29;-,MAIZE_PLANT*,NPK*,WEED,-,UREA
 
 `--json` prints the same as a line of JSON for each farmer. Without `--today`, it's today in Nigeria. Use fresh strings from the phone service, since a past call that isn't marked as made is taken as missed.
 
-**TIPS** gives each tip a `crop`, a `recording` (capital letters, digits and `_`), and a window from `from_day` through `to_day`, in days after planting. `after` lists any tips that it depends on.
+**TIPS** gives each tip a `crop`, a `recording` (capital letters, digits and `_`), and a window from `from_day` through `to_day`, in days after planting. `after` lists any tips that it depends on, and it's kept behind the ones that they depend on too.
 
 **FARMERS** gives each farmer their `plantings`, and either their current `schedule` or, if they're new, the date of their `first_call`. To correct a planting date, change it and run again.
 
@@ -48,15 +48,24 @@ bola: CS1;2027-03-29;-,MAIZE_PLANT*,NPK*,WEED,-,UREA
 | 3 | The output couldn't be written. |
 
 ## What's proved
+The proofs start from the tips, one farmer's entry and today's date, once the files have been read. They end at that farmer's report, before it's printed. What they say of a string is what the old reader reads in it. The claims are on `Farmer.advise` in src/farmers.stet, in the terms of src/rules.stet, which uses none of the planner's code.
+
 For every farmer who gets a schedule:
-- A tip is never scheduled outside its window, and its week plays its own recording.
-- A tip is scheduled in a later week than each one that it depends on. If that one is left out, the farmer has already heard its recording and its window has closed.
-- Every tip for a planted crop is either scheduled or listed as omitted, and never both.
-- A tip that depends on no other is left out only if every call to come in its window plays another recording.
-- Calls already made keep their date and recording, as the old reader reads the two strings.
+- **The report shows the string's calls,** each once and in order, with its slot's date and recording, and rightly as made, missed or planned.
+- **Windows.** A tip's call is inside its window, plays its recording and wasn't missed. Every call to come is for at least one tip.
+- **Order.** A tip is in a later call than each scheduled one that it depends on, directly or through others. If one that it lists in `after` is left out, the farmer has already heard that recording, and its window has closed.
+- **Nothing goes missing.** Every tip for a planted crop is either in one call or listed once as omitted, with the right window. No other tip is shown.
+- **No room is wasted.** A tip is left out only if no call could carry it as the schedule stands. Each week of its window is past without its recording having been heard, plays another recording, or still has to wait for a tip that it depends on.
+- **The past stays.** The first call's date, the calls that were made, and the missed and empty slots before today are all unchanged, and no other call is marked as made. A new farmer's string starts on their `first_call`, and has no made or missed call.
 
-**Checked on every run:** the old reader reads each new string back as the schedule that was meant. It's proved that no schedule is reported without that.
+A farmer is refused only for giving both or neither of `schedule` and `first_call`, a crop that has no tips, a window outside the years 0 to 9999, a call marked as made after today, or a string that the old reader refuses or misreads.
 
-**Only tested:** the Python, reading the files, printing, that the reasons are true, and that the plan has the most tips in the fewest calls. The last two are compared with a model on small seasons, where it can try every plan.
+**Checked on every run:** the old reader reads each new string back as the schedule that was meant. It's proved that no schedule is reported without that. A few guards also stop the program on a bug of its own, such as tips that weren't sorted into their order.
+
+**Only tested:**
+- The Python, and that it accepts the strings that are written.
+- Reading the files, refusing tips that depend on each other in a circle, finding today's date, printing and the exit codes.
+- That the reasons are true. On 2,000 random farms, from the two files on, every word of the text and the JSON is compared with a model's.
+- That the plan has the most tips in the fewest calls. A model looks for a better one in seasons of up to 14 tips and 12 weeks. In a year of about 80 tips, the plan only has to match one that's known to fit them all.
 
 Where very many windows overlap, the search keeps only its 1,000 most promising drafts each week. The rules above still hold, but a better plan may exist. The report says so if it left a tip out, and `is_search_complete` is false in the JSON. Farmers with one to four crops of 15 tips each take about 2 ms apiece, and about one in a hundred meets that limit.
