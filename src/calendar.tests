@@ -127,3 +127,36 @@ test "a tip that was heard out of order lets the next go ahead once it's too lat
 
   expect made.plan.schedule.slots[2..] == [:planned("C")]
 }
+
+test "an earlier call for another crop doesn't stand in for the tip that the next depends on" {
+  tips: List<(Name, Request)> = [
+    ("cassava-weed", tip("WEED", 0, 6)),
+    ("cassava-gaps", tip("GAPS", 14, 20)),
+    ("maize-weed", tip("WEED", 14, 20)),
+    ("maize-urea", tip("UREA", 21, 27, ["maize-weed"])),
+  ]
+
+  to_come: List<Slot> = [:empty, :planned("WEED"), :planned("UREA")]
+  expect calendar(tips).plan.schedule.slots[1..] == to_come
+
+  // The first call is made, and nothing else changes.
+  slots: List<Slot> = [:made("WEED")] + to_come
+  expect calendar(tips, slots, today: 1).plan.schedule.slots == slots
+
+  // Then the call about weeding the maize is missed.
+  expect calendar(tips, slots, today: 15).omitted.get("maize-urea") == :needs("maize-weed")
+}
+
+test "a shared call that a corrected date makes too late for one crop doesn't hold up the rest" {
+  made = calendar(
+    [
+      ("cassava-weed", tip("WEED", 7, 13)),
+      ("maize-weed", tip("WEED", 0, 6)),
+      ("maize-urea", tip("UREA", 14, 20, ["maize-weed"])),
+    ],
+    [:empty, :made("WEED")],
+    today: 8,
+  )
+
+  expect made.plan.schedule.slots == [:empty, :made("WEED"), :planned("UREA")]
+}
