@@ -68,6 +68,18 @@ pub fn Farmer.advise(self, tips: Catalog, today: Date) -> Report {
     }
   }
 
+  // The farmer never gets a tip without one that it depends on, just because they heard the same
+  // recording about something else before that one's time was up.
+  claim if succeeds {
+    every call in result.calls {
+      every id in call.tips {
+        tips.tips.get(id) is some(tip) and every earlier in tip.after {
+          not rules.is_skipped(earlier, result.calls, tips, @plantings)
+        }
+      }
+    }
+  }
+
   // Whatever was left out, two tips that are both shown are never the wrong way round.
   claim if succeeds {
     every call in result.calls {

@@ -69,6 +69,21 @@ pub spec fn is_in_date_order(calls: [Call]) -> Bool {
   }
 }
 
+// The tip is in no call, and any made call with its recording was for other tips, and came before
+// this one's window had closed.
+pub spec fn is_skipped(id: Name, calls: [Call], tips: Catalog, plantings: Map<Name, Date>) -> Bool {
+  if tips.tips.get(id) is some(tip) and plantings.get(tip.crop) is some(planted) {
+    every call in calls {
+      not call.tips.has(id)
+        and if call.status is :made and call.recording == tip.recording {
+          not call.tips.is_empty() and call.date.day_number() <= planted.day_number() + tip.to_day
+        }
+    }
+  } else {
+    true
+  }
+}
+
 // Says whether the tips that depend on `id` may be played on that day.
 pub spec fn is_covered_before(
   id: Name,
