@@ -4,9 +4,9 @@ part proofs/farmers
 import json { Json }
 import time { Date }
 import ./calendar { Calendar }
-import ./catalog { Catalog, Name }
+import ./catalog { Catalog, Name, Request }
 import ./old_reader { OldReader, Unreadable }
-import ./plan { CallInFuture, Plan }
+import ./plan { CallInFuture, Plan, has_rival }
 import ./report { Call, Report }
 import ./rules
 import ./schedule { Recording, Schedule, Week }
@@ -199,6 +199,7 @@ pub fn Farmer.advise(self, tips: Catalog, today: Date) -> Report {
 
   proof shown_as_requested(calendar.plan, shown.calls, tips, @plantings)
   proof shown_in_order(calendar.plan, shown.calls, tips, @plantings)
+  proof none_is_skipped(calendar.plan, shown.calls, tips, @plantings)
   proof shown_after_prerequisites(calendar.plan, shown.calls, tips, @plantings)
   proof no_room_is_shown(calendar, shown.calls, tips, @plantings, today)
   shown

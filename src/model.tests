@@ -65,7 +65,20 @@ pub fn Season.may_follow(self, earlier: Int, week: Int, weeks: [Int?]) -> Bool {
   needed = @tips[earlier]
   needed.is_planted
     and needed.closes < 7 * week
-    and List.filled_by(week, n => @was_heard(needed.recording, n)).has(true)
+    and List.filled_by(week, n => @stands_in_for(earlier, n)).has(true)
+}
+
+// Says whether that week's call lets the tips after this one go ahead, though it's left out.
+fn Season.stands_in_for(self, tip: Int, week: Int) -> Bool {
+  own = @tips[tip]
+  if not @was_heard(own.recording, week) { return false }
+  if own.closes < 7 * week { return true }
+  for at, other in @tips {
+    is_due = other.is_planted and other.opens <= 7 * week <= other.closes
+    if at != tip and is_due and other.recording == own.recording { return false }
+  }
+
+  true
 }
 
 // The tips that this one depends on, directly or through others.

@@ -23,7 +23,7 @@ pub type Plan {
       if @weeks.get(earlier) is some(earlier_week) {
         earlier_week < week
       } else {
-        @requests.get(earlier) is some(needed) and is_behind(@recorded, needed, week)
+        is_behind(earlier, week, @requests, @recorded)
       }
     }
   }
@@ -61,10 +61,23 @@ pub type Plan {
     if slot is :made(_) { week < @first_open }
   }
 
-spec fn is_behind(recorded: Schedule, tip: Request, week: Week) -> Bool {
-  tip.closes < recorded.day(week) and any heard, slot in recorded.slots {
-    heard < week and slot is :made(recording) and recording == tip.recording
-  }
+spec fn is_behind(id: Name, week: Week, requests: Map<Name, Request>, recorded: Schedule) -> Bool {
+  requests.get(id) is some(tip)
+    and tip.closes < recorded.day(week)
+    and any heard, slot in recorded.slots {
+      heard < week
+        and slot is :made(recording)
+        and recording == tip.recording
+        and (tip.closes < recorded.day(heard)
+          or not has_rival(id, recording, recorded.day(heard), requests))
+    }
+}
+
+// Says whether another tip with the recording is due on that day.
+pub fn has_rival(id: Name, recording: Recording, day: Int, requests: Map<Name, Request>) -> Bool {
+  requests.any((other, tip) => {
+    other != id and tip.recording == recording and tip.opens <= day <= tip.closes
+  })
 }
 
 pub data CallInFuture { date: Date }
@@ -107,7 +120,19 @@ pub fn Plan.is_done_before(self, id: Name, week: Week) -> Bool {
   // A corrected date can leave a call outside its window. That shouldn't cost the farmer the rest
   // of the season's advice.
   tip = @requests.get(id) else return false
-  tip.closes < @schedule.day(week) and @first_heard(tip.recording) is some(heard) and heard < week
+  tip.closes < @schedule.day(week) and @was_heard_before(id, tip, week)
+}
+
+// The string doesn't say which tip a call was for. If another tip with the recording was due that
+// day, the call is taken to be that one's, unless it came after this one's window.
+fn Plan.was_heard_before(self, id: Name, tip: Request, week: Week) -> Bool {
+  for heard, slot in @recorded.slots {
+    if heard >= week or slot != :made(tip.recording) { continue }
+    day = @recorded.day(heard)
+    if tip.closes < day or not has_rival(id, tip.recording, day, @requests) { return true }
+  }
+
+  false
 }
 
 // Says whether the tip could still be played in that week or a later one. A tip that was heard out

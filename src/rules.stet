@@ -99,8 +99,29 @@ pub spec fn is_covered_before(
       and plantings.get(tip.crop) is some(planted)
       and planted.day_number() + tip.to_day < day
       and any call in calls {
-        call.status is :made and call.recording == tip.recording and call.date.day_number() < day
+        heard = call.date.day_number()
+        call.status is :made
+          and call.recording == tip.recording
+          and heard < day
+          and (planted.day_number() + tip.to_day < heard
+            or not is_another_due(id, tip.recording, heard, tips, plantings))
       }
+  }
+}
+
+// Some tip other than `id` has the recording, and that day is in its window.
+pub spec fn is_another_due(
+  id: Name,
+  recording: Recording,
+  day: Int,
+  tips: Catalog,
+  plantings: Map<Name, Date>,
+) -> Bool {
+  any other, tip in tips.tips {
+    other != id
+      and tip.recording == recording
+      and plantings.get(tip.crop) is some(planted)
+      and tip.from_day <= day - planted.day_number() <= tip.to_day
   }
 }
 

@@ -16,7 +16,7 @@ from pathlib import Path
 
 sys.dont_write_bytecode = True
 sys.path.insert(0, str(Path(__file__).resolve().parent.parent / "legacy"))
-from call_schedule import read_schedule, write_schedule
+from call_schedule import Call, read_schedule, write_schedule
 
 START = date(2027, 3, 1)
 SEASON_DAYS = {"maize": 120, "cassava": 360, "cowpea": 80, "rice": 130, "yam": 270}
@@ -88,8 +88,11 @@ def check(tips, plantings, report, today):
             if earlier in days:
                 assert days[earlier] < day
             else:
-                heard = [call.recording for when, call in played.items() if call.made and when < day]
-                assert tips[earlier]["recording"] in heard and tips[earlier]["to_day"] < age
+                needed = tips[earlier]
+                closes = days_after(plantings[needed["crop"]], needed["to_day"])
+                heard = [when for when, call in played.items() if call == Call(needed["recording"], made=True)]
+                assert closes < day
+                assert any(when < day and (when > closes or when not in days.values()) for when in heard)
 
 
 def make_calls(text, weeks):

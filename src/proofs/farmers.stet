@@ -31,16 +31,17 @@ proof fn shown_as_requested(plan: Plan, calls: [Call], tips: Catalog, plantings:
   }
 }
 
-proof fn shown_as_heard(plan: Plan, calls: [Call], recording: Recording, week: Week) {
-  require report.shows_calls(calls, plan)
-  claim (any heard, slot in plan.recorded.slots {
-    heard < week and slot is :made(played) and played == recording
-  })
-    == any call in calls {
-      call.status is :made
-        and call.recording == recording
-        and call.date.day_number() < plan.schedule.day(week)
-    }
+proof fn rival_is_due(
+  requests: Map<Name, Request>,
+  tips: Catalog,
+  plantings: Map<Name, Date>,
+  id: Name,
+  recording: Recording,
+  day: Int,
+) {
+  require tips.are_requests(requests, plantings)
+  claim has_rival(id, recording, day, requests)
+    == rules.is_another_due(id, recording, day, tips, plantings)
 }
 
 // The planner's test of order is neither looser nor stricter than the rule.
@@ -57,7 +58,15 @@ proof fn done_is_covered(
     == rules.is_covered_before(id, plan.schedule.day(week), calls, tips, plantings)
 
   shown_where_placed(plan, calls, id)
-  if plan.requests.get(id) is some(tip) { shown_as_heard(plan, calls, tip.recording, week) }
+  if plan.requests.get(id) is some(tip) {
+    prove every heard, _ in plan.recorded.slots {
+      day = plan.recorded.day(heard)
+      has_rival(id, tip.recording, day, plan.requests)
+        == rules.is_another_due(id, tip.recording, day, tips, plantings)
+    } by {
+      rival_is_due(plan.requests, tips, plantings, id, tip.recording, plan.recorded.day(heard))
+    }
+  }
 }
 
 proof fn shown_in_order(plan: Plan, calls: [Call], tips: Catalog, plantings: Map<Name, Date>) {
@@ -77,6 +86,48 @@ proof fn shown_in_order(plan: Plan, calls: [Call], tips: Catalog, plantings: Map
   } by {
     done_is_covered(plan, calls, tips, plantings, earlier, week)
   }
+}
+
+proof fn none_is_skipped(plan: Plan, calls: [Call], tips: Catalog, plantings: Map<Name, Date>) {
+  require is_shown(plan, calls, tips, plantings)
+  claim every call in calls {
+    every id in call.tips {
+      tips.tips.get(id) is some(tip)
+        and every earlier in tip.after { not rules.is_skipped(earlier, calls, tips, plantings) }
+    }
+  } by {
+    shown_where_placed(plan, calls, id)
+    prove every earlier in plan.requests[id].after {
+      not rules.is_skipped(earlier, calls, tips, plantings)
+    } by {
+      done_is_covered(plan, calls, tips, plantings, earlier, plan.weeks[id])
+      covered_is_not_skipped(
+        plan,
+        calls,
+        tips,
+        plantings,
+        earlier,
+        plan.schedule.day(plan.weeks[id]),
+      )
+    }
+  }
+}
+
+proof fn covered_is_not_skipped(
+  plan: Plan,
+  calls: [Call],
+  tips: Catalog,
+  plantings: Map<Name, Date>,
+  id: Name,
+  day: Int,
+) {
+  require is_shown(plan, calls, tips, plantings)
+  claim if rules.is_covered_before(id, day, calls, tips, plantings) {
+    not rules.is_skipped(id, calls, tips, plantings)
+  }
+
+  shown_as_requested(plan, calls, tips, plantings)
+  prove every call in calls { call.tips.is_empty() or call.tips.has(call.tips[0]) }
 }
 
 proof fn shown_after_prerequisites(
