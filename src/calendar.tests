@@ -160,3 +160,11 @@ test "a shared call that a corrected date makes too late for one crop doesn't ho
 
   expect made.plan.schedule.slots == [:empty, :made("WEED"), :planned("UREA")]
 }
+
+test "a tip that was heard in its window, after one that can't be played again, isn't repeated" {
+  // The planting date has moved three days later, so the first call was too early for its tip.
+  tips: List<(Name, Request)> = [("a", tip("A", 3, 24)), ("b", tip("B", 4, each(24, 38), ["a"]))]
+  made = calendar(tips, [:made("A"), :made("B")], today: 22)
+  expect made.plan.schedule.slots == [:made("A"), :made("B")]
+  expect made.omitted.into_list() == [("a", :too_late)]
+}
