@@ -258,3 +258,37 @@ test "even after a short search, the plan is allowed and its reasons are true" {
     }
   }
 }
+
+// This doesn't use `is_in_order`, so that a rule of order that's too strict can't excuse itself.
+test "a tip that was heard in its window counts, unless one before it is unheard or could follow" {
+  var despite_omissions = 0
+  for seed in 0..20_000 {
+    season = random_season(u64(seed), Limits { ..small, days: 49 })
+    weeks = season.weeks_in(season.planned(1000))
+    for at, own in season.tips {
+      for week in season.all_weeks() {
+        if not season.was_heard(own.recording, week) or not own.opens <= 7 * week <= own.closes {
+          continue
+        }
+
+        are_heard = own.after.all(earlier => season.all_weeks().any(past => {
+          past < week and (weeks[earlier] == past or season.stands_in_for(earlier, past))
+        }))
+
+        could_follow = season.chain_behind(own).any(earlier => {
+          needed = season.tips[earlier]
+          season.all_weeks()[week..].any(later => {
+            needed.opens <= 7 * later <= needed.closes
+              and (not season.is_past(later) or season.was_heard(needed.recording, later))
+          })
+        })
+
+        if not are_heard or could_follow { continue }
+        expect weeks[at] is some(counted) and counted <= week
+        if own.after.any(earlier => weeks[earlier] is none) { despite_omissions += 1 }
+      }
+    }
+  }
+
+  expect despite_omissions >= 100
+}
