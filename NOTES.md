@@ -3,9 +3,9 @@
 ## Open questions
 - **What does the real schedule string look like?** The spec doesn't say, so legacy/call_schedule.py defines one. It has one slot a week, and the dialer marks each call that it has made. If the real one differs, that module and src/schedule.stet are what change.
 - **Is a tip more important than another?** The spec has no priorities, so every tip counts the same when they don't all fit.
-- **Does a call count if a corrected planting date puts it outside the tip's window?** We say no. The call stays, and the tip is scheduled again or listed as omitted. The tips that depend on it may go ahead once its window has closed, since the farmer did hear it.
+- **Does a call count if a corrected planting date puts it outside the tip's window?** We say no. The call stays, and the tip is scheduled again or listed as omitted. The tips that depend on it may go ahead once its window has no call left to replay it in, since the farmer did hear it.
 - **Does a call for another tip with the same recording let the next tips go ahead?** The string doesn't say which tip a call was for. If another tip with that recording was due, we say only when the call came after this tip's window, as it does when a shared call is followed by an earlier planting date. So weeding cassava in April doesn't stand in for weeding maize in June. Counting every such call would fit about one more tip in 550, but one farmer in six would get a tip without its prerequisite, in generated seasons that share many recordings. A call that fits none of the farmer's tips always counts, and that includes last year's if a planting date is replaced and the string is kept.
-- **Does a tip depend on the tips behind the ones that it lists?** We say yes. Say urea is after NPK, NPK is after planting, and the farmer heard NPK out of order. Urea then waits until the planting tip has been played or its window has closed, even if that leaves urea out. In generated seasons with corrected dates, this leaves out about one more tip in 850, and without it the order was broken for about one farmer in 500.
+- **Does a tip depend on the tips behind the ones that it lists?** We say yes. Say urea is after NPK, NPK is after planting, and the farmer heard NPK out of order. Urea then waits until the planting tip has been played or its window has no call left, even if that leaves urea out. In generated seasons with corrected dates, this leaves out about one more tip in 850, and without it the order was broken for about one farmer in 500.
 - **May a shared recording be played when only one of its tips is due?** We say yes. The call counts only for the tips that are due, though the farmer might apply it to another crop.
 
 ## What must always hold

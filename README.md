@@ -53,7 +53,7 @@ The proofs start from the tips, one farmer's entry and today's date, once the fi
 For every farmer who gets a schedule:
 - **The report shows the string's calls,** each once and in order, with its slot's date and recording, and rightly as made, missed or planned.
 - **Windows.** A tip's call is inside its window, plays its recording and wasn't missed. Every call to come is for at least one tip.
-- **Order.** A tip is in a later call than each scheduled one that it depends on, directly or through others. If one that it lists in `after` is left out, the farmer has already heard that recording, and its window has closed. A call that's shown for another tip counts for that only if it came after the window.
+- **Order.** A tip is in a later call than each scheduled one that it depends on, directly or through others. If one that it lists in `after` is left out, the farmer has already heard that recording, and its window has no later call that's still to come or that played it. A call that's shown for another tip counts as hearing it only if it came after the window.
 - **Nothing goes missing.** Every tip for a planted crop is either in one call or listed once as omitted, with the right window. No other tip is shown.
 - **No room is wasted.** A tip is left out only if no call could carry it as the schedule stands. Each week of its window is past without its recording having been heard, plays another recording, or still has to wait for a tip that it depends on.
 - **The past stays.** The first call's date, the calls that were made, and the missed and empty slots before today are all unchanged, and no other call is marked as made. A new farmer's string starts on their `first_call`, and has no made or missed call.

@@ -6,7 +6,7 @@ import time { Date }
 import ./calendar { Calendar }
 import ./catalog { Catalog, Name, Request }
 import ./old_reader { OldReader, Unreadable }
-import ./plan { CallInFuture, Plan, has_rival }
+import ./plan { CallInFuture, Plan, could_follow, has_rival }
 import ./report { Call, Report }
 import ./rules
 import ./schedule { Recording, Schedule, Week }
@@ -57,12 +57,15 @@ pub fn Farmer.advise(self, tips: Catalog, today: Date) -> Report {
   }
 
   // A tip comes in a later call than each one that it depends on. If that one is left out, the
-  // farmer has already heard its recording, and its window has closed.
+  // farmer has already heard its recording, and no call is left in which it could follow.
   claim if succeeds {
-    every call in result.calls {
-      every id in call.tips {
-        tips.tips.get(id) is some(tip) and every earlier in tip.after {
-          rules.is_covered_before(earlier, call.date.day_number(), result.calls, tips, @plantings)
+    any OldReader.parse(text) returned now {
+      text == result.schedule and every call in result.calls {
+        day = call.date.day_number()
+        every id in call.tips {
+          tips.tips.get(id) is some(tip) and every earlier in tip.after {
+            rules.is_covered_before(earlier, day, now, result.calls, tips, @plantings, today)
+          }
         }
       }
     }
@@ -198,8 +201,8 @@ pub fn Farmer.advise(self, tips: Catalog, today: Date) -> Report {
   }
 
   proof shown_as_requested(calendar.plan, shown.calls, tips, @plantings)
-  proof shown_in_order(calendar.plan, shown.calls, tips, @plantings)
-  proof none_is_skipped(calendar.plan, shown.calls, tips, @plantings)
+  proof shown_in_order(calendar.plan, shown.calls, tips, @plantings, today)
+  proof none_is_skipped(calendar.plan, shown.calls, tips, @plantings, today)
   proof shown_after_prerequisites(calendar.plan, shown.calls, tips, @plantings)
   proof no_room_is_shown(calendar, shown.calls, tips, @plantings, today)
   shown

@@ -64,7 +64,7 @@ pub fn Season.may_follow(self, earlier: Int, week: Int, weeks: [Int?]) -> Bool {
   if weeks[earlier] is some(earlier_week) { return earlier_week < week }
   needed = @tips[earlier]
   needed.is_planted
-    and needed.closes < 7 * week
+    and not @could_come_after(earlier, week, weeks)
     and List.filled_by(week, n => @stands_in_for(earlier, n)).has(true)
 }
 
@@ -89,7 +89,11 @@ pub fn Season.chain_behind(self, own: Tip) -> List<Int> {
 // Says whether the tip is in that week or a later one, or has no week and could still have one.
 pub fn Season.could_come_after(self, earlier: Int, week: Int, weeks: [Int?]) -> Bool {
   if weeks[earlier] is some(earlier_week) { return earlier_week >= week }
-  @tips[earlier].is_planted and @tips[earlier].closes >= 7 * week
+  needed = @tips[earlier]
+  needed.is_planted and @all_weeks()[week..].any(later => {
+    needed.opens <= 7 * later <= needed.closes
+      and (not @is_past(later) or @was_heard(needed.recording, later))
+  })
 }
 
 pub fn Season.is_in_order(self, own: Tip, week: Int, weeks: [Int?]) -> Bool {
@@ -262,7 +266,7 @@ test "even after a short search, the plan is allowed and its reasons are true" {
 // This doesn't use `is_in_order`, so that a rule of order that's too strict can't excuse itself.
 test "a tip that was heard in its window counts, unless one before it is unheard or could follow" {
   var despite_omissions = 0
-  for seed in 0..20_000 {
+  for seed in 0..30_000 {
     season = random_season(u64(seed), Limits { ..small, days: 49 })
     weeks = season.weeks_in(season.planned(1000))
     for at, own in season.tips {

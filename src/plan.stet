@@ -17,13 +17,15 @@ pub type Plan {
   }
 
   // A tip is never scheduled before one that it depends on, or in the same call. If that one is
-  // left out, the farmer has heard its recording, and its window has closed.
+  // left out, the farmer has heard its recording, and no call is left in which it could follow.
   claim every id, week in @weeks {
     @requests.get(id) is some(tip) and every earlier in tip.after {
       if @weeks.get(earlier) is some(earlier_week) {
         earlier_week < week
       } else {
-        is_behind(earlier, week, @requests, @recorded)
+        @requests.get(earlier) is some(needed)
+          and is_heard_before(earlier, needed, week, @requests, @recorded)
+          and not could_follow(needed, week, @recorded, @first_open)
       }
     }
   }
@@ -31,7 +33,8 @@ pub type Plan {
   // Nor is it scheduled while one that it depends on through others could still follow it.
   claim every id, week in @weeks {
     @requests.get(id) is some(tip) and every earlier in tip.prerequisites {
-      if @requests.get(earlier) is some(needed) and needed.closes >= @schedule.day(week) {
+      if @requests.get(earlier) is some(needed)
+          and could_follow(needed, week, @recorded, @first_open) {
         @weeks.get(earlier) is some(earlier_week) and earlier_week < week
       }
     }
@@ -61,16 +64,29 @@ pub type Plan {
     if slot is :made(_) { week < @first_open }
   }
 
-spec fn is_behind(id: Name, week: Week, requests: Map<Name, Request>, recorded: Schedule) -> Bool {
-  requests.get(id) is some(tip)
-    and tip.closes < recorded.day(week)
-    and any heard, slot in recorded.slots {
-      heard < week
-        and slot is :made(recording)
-        and recording == tip.recording
-        and (tip.closes < recorded.day(heard)
-          or not has_rival(id, recording, recorded.day(heard), requests))
-    }
+spec fn is_heard_before(
+  id: Name,
+  tip: Request,
+  week: Week,
+  requests: Map<Name, Request>,
+  recorded: Schedule,
+) -> Bool {
+  any heard, slot in recorded.slots {
+    heard < week
+      and slot is :made(recording)
+      and recording == tip.recording
+      and (tip.closes < recorded.day(heard)
+        or not has_rival(id, recording, recorded.day(heard), requests))
+  }
+}
+
+pub spec fn could_follow(tip: Request, week: Week, recorded: Schedule, first_open: Week) -> Bool {
+  any later: Week {
+    later >= week
+      and tip.opens <= recorded.day(later) <= tip.closes
+      and (later >= first_open
+        or (recorded.slot(later) is :made(played) and played == tip.recording))
+  }
 }
 
 // Says whether another tip with the recording is due on that day.
@@ -120,7 +136,24 @@ pub fn Plan.is_done_before(self, id: Name, week: Week) -> Bool {
   // A corrected date can leave a call outside its window. That shouldn't cost the farmer the rest
   // of the season's advice.
   tip = @requests.get(id) else return false
-  tip.closes < @schedule.day(week) and @was_heard_before(id, tip, week)
+  not @has_call_left(tip, week) and @was_heard_before(id, tip, week)
+}
+
+// Says whether the tip's window has a call, in that week or a later one, that's still to come or
+// that played its recording.
+fn Plan.has_call_left(self, tip: Request, week: Week) -> Bool {
+  claim result == could_follow(tip, week, @recorded, @first_open)
+
+  start = max(week, @recorded.weeks_before(tip.opens))
+  for later in start..@recorded.weeks_before(tip.closes + 1) {
+    invariant every past in start..later {
+      past < @first_open and @recorded.slot(past) != :made(tip.recording)
+    }
+
+    if later >= @first_open or @recorded.slot(later) == :made(tip.recording) { return true }
+  }
+
+  false
 }
 
 // The string doesn't say which tip a call was for. If another tip with the recording was due that
@@ -139,7 +172,7 @@ fn Plan.was_heard_before(self, id: Name, tip: Request, week: Week) -> Bool {
 // of order lets the next go ahead, but not before its own prerequisites have had their turn.
 pub fn Plan.is_pending(self, id: Name, week: Week) -> Bool {
   if @weeks.get(id) is some(scheduled) { return scheduled >= week }
-  @requests.get(id) is some(tip) and tip.closes >= @schedule.day(week)
+  @requests.get(id) is some(tip) and @has_call_left(tip, week)
 }
 
 // Returns a tip that has to be played before this one can go in that week, if there is one.

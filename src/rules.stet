@@ -2,7 +2,7 @@
 // files, the strings as the old reader reads them, and the report. They mustn't call the planner or
 // Schedule's methods, or one slip there would change both the code and its claims.
 import time { Date }
-import ./catalog { Catalog, Name }
+import ./catalog { Catalog, Name, Tip }
 import ./report { Call, Report }
 import ./schedule { Recording, Schedule, Slot, Week }
 
@@ -84,20 +84,41 @@ pub spec fn is_skipped(id: Name, calls: [Call], tips: Catalog, plantings: Map<Na
   }
 }
 
+// The tip's window has a call, on that day or later, that's still to come or played its recording.
+pub spec fn has_call_left(
+  tip: Tip,
+  planted: Date,
+  day: Int,
+  schedule: Schedule,
+  today: Date,
+) -> Bool {
+  any week: Week {
+    later = day_of_slot(schedule, week)
+    later >= day
+      and tip.from_day <= later - planted.day_number() <= tip.to_day
+      and match slot_in(schedule, week) {
+        :made(played) => played == tip.recording
+        else => later >= today.day_number()
+      }
+  }
+}
+
 // Says whether the tips that depend on `id` may be played on that day.
 pub spec fn is_covered_before(
   id: Name,
   day: Int,
+  schedule: Schedule,
   calls: [Call],
   tips: Catalog,
   plantings: Map<Name, Date>,
+  today: Date,
 ) -> Bool {
   if any call in calls { call.tips.has(id) } {
     any call in calls { call.tips.has(id) and call.date.day_number() < day }
   } else {
     tips.tips.get(id) is some(tip)
       and plantings.get(tip.crop) is some(planted)
-      and planted.day_number() + tip.to_day < day
+      and not has_call_left(tip, planted, day, schedule, today)
       and any call in calls {
         heard = call.date.day_number()
         call.status is :made
@@ -129,12 +150,14 @@ pub spec fn is_another_due(
 pub spec fn is_over_before(
   id: Name,
   day: Int,
+  schedule: Schedule,
   calls: [Call],
   tips: Catalog,
   plantings: Map<Name, Date>,
+  today: Date,
 ) -> Bool {
   if tips.tips.get(id) is some(tip) and plantings.get(tip.crop) is some(planted) {
-    planted.day_number() + tip.to_day < day
+    not has_call_left(tip, planted, day, schedule, today)
       or any call in calls { call.tips.has(id) and call.date.day_number() < day }
   } else {
     true
@@ -166,9 +189,13 @@ pub spec fn could_carry(
     and plantings.get(tip.crop) is some(planted)
     and tip.from_day <= day - planted.day_number() <= tip.to_day
     and is_free_for(tip.recording, schedule, week, today)
-    and every earlier in tip.after { is_covered_before(earlier, day, calls, tips, plantings) }
+    and every earlier in tip.after {
+      is_covered_before(earlier, day, schedule, calls, tips, plantings, today)
+    }
     and if tips.prerequisites.get(id) is some(list) {
-      every earlier in list { is_over_before(earlier, day, calls, tips, plantings) }
+      every earlier in list {
+        is_over_before(earlier, day, schedule, calls, tips, plantings, today)
+      }
     }
 }
 

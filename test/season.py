@@ -89,9 +89,10 @@ def check(tips, plantings, report, today):
                 assert days[earlier] < day
             else:
                 needed = tips[earlier]
-                closes = days_after(plantings[needed["crop"]], needed["to_day"])
+                opens, closes = (days_after(plantings[needed["crop"]], needed[end]) for end in ("from_day", "to_day"))
                 heard = [when for when, call in played.items() if call == Call(needed["recording"], made=True)]
-                assert closes < day
+                later = [days_after(day, count) for count in range(0, (closes - day).days + 1, 7)]
+                assert not any(when >= opens and (when >= today or when in heard) for when in later)
                 assert any(when < day and (when > closes or when not in days.values()) for when in heard)
 
 

@@ -6,6 +6,13 @@ spec fn is_shown(plan: Plan, calls: [Call], tips: Catalog, plantings: Map<Name, 
   tips.are_requests(plan.requests, plantings) and report.shows_calls(calls, plan)
 }
 
+spec fn is_open_from(plan: Plan, today: Date) -> Bool {
+  every week: Week {
+    (week < plan.first_open)
+      == (plan.recorded.day(week) < today.day_number() or plan.recorded.slot(week) is :made(_))
+  }
+}
+
 proof fn shown_where_placed(plan: Plan, calls: [Call], id: Name) {
   require report.shows_calls(calls, plan)
   claim (any call in calls { call.tips.has(id) }) == plan.weeks.has(id)
@@ -44,20 +51,46 @@ proof fn rival_is_due(
     == rules.is_another_due(id, recording, day, tips, plantings)
 }
 
+proof fn same_calls_left(
+  plan: Plan,
+  tips: Catalog,
+  plantings: Map<Name, Date>,
+  today: Date,
+  id: Name,
+  week: Week,
+) {
+  require tips.are_requests(plan.requests, plantings) and is_open_from(plan, today)
+  claim if plan.requests.get(id) is some(request) {
+    tips.tips.get(id) is some(tip)
+      and plantings.get(tip.crop) is some(planted)
+      and could_follow(request, week, plan.recorded, plan.first_open)
+        == rules.has_call_left(tip, planted, plan.schedule.day(week), plan.schedule, today)
+  }
+}
+
 // The planner's test of order is neither looser nor stricter than the rule.
 proof fn done_is_covered(
   plan: Plan,
   calls: [Call],
   tips: Catalog,
   plantings: Map<Name, Date>,
+  today: Date,
   id: Name,
   week: Week,
 ) {
-  require is_shown(plan, calls, tips, plantings)
-  claim plan.is_done_before(id, week)
-    == rules.is_covered_before(id, plan.schedule.day(week), calls, tips, plantings)
+  require is_shown(plan, calls, tips, plantings) and is_open_from(plan, today)
+  claim plan.is_done_before(id, week) == rules.is_covered_before(
+    id,
+    plan.schedule.day(week),
+    plan.schedule,
+    calls,
+    tips,
+    plantings,
+    today,
+  )
 
   shown_where_placed(plan, calls, id)
+  same_calls_left(plan, tips, plantings, today, id, week)
   if plan.requests.get(id) is some(tip) {
     prove every heard, _ in plan.recorded.slots {
       day = plan.recorded.day(heard)
@@ -69,27 +102,55 @@ proof fn done_is_covered(
   }
 }
 
-proof fn shown_in_order(plan: Plan, calls: [Call], tips: Catalog, plantings: Map<Name, Date>) {
-  require is_shown(plan, calls, tips, plantings)
+proof fn shown_in_order(
+  plan: Plan,
+  calls: [Call],
+  tips: Catalog,
+  plantings: Map<Name, Date>,
+  today: Date,
+) {
+  require is_shown(plan, calls, tips, plantings) and is_open_from(plan, today)
   claim every call in calls {
     every id in call.tips {
       tips.tips.get(id) is some(tip) and every earlier in tip.after {
-        rules.is_covered_before(earlier, call.date.day_number(), calls, tips, plantings)
+        rules.is_covered_before(
+          earlier,
+          call.date.day_number(),
+          plan.schedule,
+          calls,
+          tips,
+          plantings,
+          today,
+        )
       }
     }
   }
 
   prove every id, week in plan.weeks {
     every earlier in plan.requests[id].after {
-      rules.is_covered_before(earlier, plan.schedule.day(week), calls, tips, plantings)
+      rules.is_covered_before(
+        earlier,
+        plan.schedule.day(week),
+        plan.schedule,
+        calls,
+        tips,
+        plantings,
+        today,
+      )
     }
   } by {
-    done_is_covered(plan, calls, tips, plantings, earlier, week)
+    done_is_covered(plan, calls, tips, plantings, today, earlier, week)
   }
 }
 
-proof fn none_is_skipped(plan: Plan, calls: [Call], tips: Catalog, plantings: Map<Name, Date>) {
-  require is_shown(plan, calls, tips, plantings)
+proof fn none_is_skipped(
+  plan: Plan,
+  calls: [Call],
+  tips: Catalog,
+  plantings: Map<Name, Date>,
+  today: Date,
+) {
+  require is_shown(plan, calls, tips, plantings) and is_open_from(plan, today)
   claim every call in calls {
     every id in call.tips {
       tips.tips.get(id) is some(tip)
@@ -100,12 +161,13 @@ proof fn none_is_skipped(plan: Plan, calls: [Call], tips: Catalog, plantings: Ma
     prove every earlier in plan.requests[id].after {
       not rules.is_skipped(earlier, calls, tips, plantings)
     } by {
-      done_is_covered(plan, calls, tips, plantings, earlier, plan.weeks[id])
+      done_is_covered(plan, calls, tips, plantings, today, earlier, plan.weeks[id])
       covered_is_not_skipped(
         plan,
         calls,
         tips,
         plantings,
+        today,
         earlier,
         plan.schedule.day(plan.weeks[id]),
       )
@@ -118,11 +180,12 @@ proof fn covered_is_not_skipped(
   calls: [Call],
   tips: Catalog,
   plantings: Map<Name, Date>,
+  today: Date,
   id: Name,
   day: Int,
 ) {
   require is_shown(plan, calls, tips, plantings)
-  claim if rules.is_covered_before(id, day, calls, tips, plantings) {
+  claim if rules.is_covered_before(id, day, plan.schedule, calls, tips, plantings, today) {
     not rules.is_skipped(id, calls, tips, plantings)
   }
 
@@ -166,11 +229,7 @@ proof fn no_room_is_shown(
 ) {
   spec plan = calendar.plan
 
-  require is_shown(plan, calls, tips, plantings)
-  require every week: Week {
-    (week < plan.first_open)
-      == (plan.recorded.day(week) < today.day_number() or plan.recorded.slot(week) is :made(_))
-  }
+  require is_shown(plan, calls, tips, plantings) and is_open_from(plan, today)
 
   claim every id, _ in calendar.omitted {
     every week: Week {
@@ -178,17 +237,32 @@ proof fn no_room_is_shown(
     }
   } by {
     prove every earlier in plan.requests[id].after {
-      plan.is_done_before(earlier, week)
-        == rules.is_covered_before(earlier, plan.schedule.day(week), calls, tips, plantings)
+      plan.is_done_before(earlier, week) == rules.is_covered_before(
+        earlier,
+        plan.schedule.day(week),
+        plan.schedule,
+        calls,
+        tips,
+        plantings,
+        today,
+      )
     } by {
-      done_is_covered(plan, calls, tips, plantings, earlier, week)
+      done_is_covered(plan, calls, tips, plantings, today, earlier, week)
     }
 
     prove every earlier in plan.requests[id].prerequisites {
-      plan.is_pending(earlier, week)
-        != rules.is_over_before(earlier, plan.schedule.day(week), calls, tips, plantings)
+      plan.is_pending(earlier, week) != rules.is_over_before(
+        earlier,
+        plan.schedule.day(week),
+        plan.schedule,
+        calls,
+        tips,
+        plantings,
+        today,
+      )
     } by {
       shown_where_placed(plan, calls, earlier)
+      same_calls_left(plan, tips, plantings, today, earlier, week)
     }
 
     prove not plan.can_place(id, week)
