@@ -73,3 +73,10 @@ test "a tip's prerequisites include those of the tips that it comes after, each 
   expect prerequisites["top"] == ["base", "left", "right"] and prerequisites["left"] == ["base"]
   expect prerequisites["base"].is_empty() and prerequisites["apart"].is_empty()
 }
+
+test "a crop can't have two spellings, which would hide some of its tips from every farmer" {
+  (one, other): (Text, Text) =
+    each(("maize", "Maize"), ("maize", "maize "), ("\u{e0}gb\u{e0}do", "a\u{300}gba\u{300}do"))
+  expect refusal(`"cassava"`, `"Cassava "`) == "accepted"
+  expect Catalog.parse(two_crops.replace("maize", one).replace("cassava", other)) fails _
+}
