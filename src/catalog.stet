@@ -2,6 +2,7 @@
 import graph
 import json { Json }
 import time { Date, DayNumber }
+import unicode
 import ./rules
 import ./schedule { Recording }
 
@@ -31,6 +32,13 @@ pub type Catalog {
   pub readonly prerequisites: Map<Name, List<Name>>,
 }
   claim are_prerequisites(@prerequisites, @tips)
+
+  // Crops that a person would take for the same one are the same, so a planting gets all its tips.
+  claim every _, tip in @tips {
+    every _, other in @tips {
+      if unicode.name_key(tip.crop) == unicode.name_key(other.crop) { tip.crop == other.crop }
+    }
+  }
 
 // Each list has the tips that its own comes after, their prerequisites, and nothing else.
 spec fn are_prerequisites(lists: Map<Name, List<Name>>, tips: Map<Name, Tip>) -> Bool {
