@@ -57,18 +57,32 @@ spec fn are_prerequisites(lists: Map<Name, List<Name>>, tips: Map<Name, Tip>) ->
   }
 }
 
-pub data BadOrder { message: Text }
+pub data BadTips { message: Text }
 
 pub fn Catalog.parse(source: [u8]) -> Catalog {
   Catalog.new(json.decode_strict<Map<Name, Tip>>(source))
 }
 
 pub fn Catalog.new(take tips: Map<Name, Tip>) -> Catalog {
+  var spellings = Map<Text, Name>()
+  for id, tip in tips {
+    invariant every done, own in tips {
+      _rest.has(done) or spellings.get(unicode.name_key(own.crop)) == own.crop
+    }
+
+    first = spellings.get_or_insert(unicode.name_key(tip.crop), tip.crop)
+    if tip.crop != first {
+      fail BadTips {
+        message: "{id} spells its crop \"{tip.crop}\", but another tip has \"{first}\"",
+      }
+    }
+  }
+
   var edges = List<(Name, Name)>()
   for id, tip in tips {
     for earlier in tip.after {
       if not tips.has(earlier) {
-        fail BadOrder { message: "{id} comes after {earlier}, which isn't a tip" }
+        fail BadTips { message: "{id} comes after {earlier}, which isn't a tip" }
       }
 
       edges.push((id, earlier))
@@ -76,7 +90,7 @@ pub fn Catalog.new(take tips: Map<Name, Tip>) -> Catalog {
   }
 
   match graph.dependency_order(tips.keys(), edges) {
-    :cycle(ids) => fail BadOrder {
+    :cycle(ids) => fail BadTips {
       message: "these tips depend on each other in a circle: {ids.join(", ")}",
     }
     :sorted(ids) => Catalog { prerequisites: prerequisites_of(tips, ids), tips }

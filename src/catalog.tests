@@ -17,7 +17,7 @@ fn refusal(part: Str, replacement: Str) -> Text {
   _ = Catalog.parse(two_crops.replace(part, replacement)) catch e {
     return match e {
       json.Error(error) => "{error}"
-      BadOrder(order) => order.message
+      BadTips(problem) => problem.message
     }
   }
 
@@ -78,5 +78,7 @@ test "a crop can't have two spellings, which would hide some of its tips from ev
   (one, other): (Text, Text) =
     each(("maize", "Maize"), ("maize", "maize "), ("\u{e0}gb\u{e0}do", "a\u{300}gba\u{300}do"))
   expect refusal(`"cassava"`, `"Cassava "`) == "accepted"
-  expect Catalog.parse(two_crops.replace("maize", one).replace("cassava", other)) fails _
+  expect Catalog.parse(two_crops.replace("maize", one).replace("cassava", other)) fails BadTips {
+    message: "stems spells its crop \"{other}\", but another tip has \"{one}\"",
+  }
 }

@@ -6,7 +6,7 @@ import io
 import json
 import system
 import time { Date }
-import ./catalog { BadOrder, Catalog, Name }
+import ./catalog { BadTips, Catalog, Name }
 import ./farmers { Farmer }
 
 // Fits advice for several crops into each farmer's weekly calls.
@@ -35,7 +35,7 @@ fn read_catalog(file: cli.File) -> Catalog {
   Catalog.parse(source) catch e {
     fail Failure.bad_input(match e {
       json.Error(error) => "{file}: {error}"
-      BadOrder(order) => "{file}: {order.message}"
+      BadTips(problem) => "{file}: {problem.message}"
     })
   }
 }
