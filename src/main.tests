@@ -178,3 +178,11 @@ test "damaged input doesn't hang the program" (position: u16, new_byte: u8?) {
     () => Catalog.parse(input).tips.size catch _ { 0 },
   )
 }
+
+test "a mistake in a file that's all on one line is put down to its farmer or tip" {
+  bola = amina.replace("amina", "bola").replace("04-14", "02-30")
+  expect run_with("{amina}, {bola}") == 2
+  expect run_with(amina, catalog: tips.replace("\n", "").replace("PLANT", "plant")) == 2
+  expect Log.lines[0].contains("bola.plantings.cassava")
+  expect Log.lines[1].contains("maize-plant.recording")
+}
