@@ -34,7 +34,7 @@ fn read_catalog(file: cli.File) -> Catalog {
   source = read_file(file)
   Catalog.parse(source) catch e {
     fail Failure.bad_input(match e {
-      json.Error(error) => "{file}: {error}"
+      json.Error(error) => "{file}: {error.public_message()}"
       BadTips(problem) => "{file}: {problem.message}"
     })
   }
@@ -42,7 +42,7 @@ fn read_catalog(file: cli.File) -> Catalog {
 
 fn read_farmers(file: cli.File) -> Map<Name, Farmer> {
   source = read_file(file)
-  farmers.parse(source) catch e { fail Failure.bad_input("{file}: {e}") }
+  farmers.parse(source) catch e { fail Failure.bad_input("{file}: {e.public_message()}") }
 }
 
 fn run(options: Options) -> u8 {
