@@ -1,3 +1,4 @@
+import tasks
 import ./helpers { day, recorded, tip }
 import ./schedule { Slot }
 
@@ -167,4 +168,10 @@ test "a tip that was heard in its window, after one that can't be played again, 
   made = calendar(tips, [:made("A"), :made("B")], today: 22)
   expect made.plan.schedule.slots == [:made("A"), :made("B")]
   expect made.omitted.into_list() == [("a", :too_late)]
+}
+
+test "tips whose windows have no real end are planned promptly" {
+  tips: List<(Name, Request)> = List.filled_by(12, n => ("tip {n}", tip("R{n}", 0, 999_999)))
+  made = tasks.isolated(limits: tasks.Limits { cpu: :total(5s) }, () => calendar(tips))
+  expect made.omitted.is_empty() and made.plan.schedule.slots.size == 12
 }
