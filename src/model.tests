@@ -1,6 +1,7 @@
 // Compares the planner with a model that tries every way to give each tip a week, in random
 // seasons. The model is written from the rules in NOTES.md, and calls none of the planner's code.
 import random
+import tasks
 import ./calendar { Calendar, Reason }
 import ./catalog { Name, Request }
 import ./helpers { day, recorded, tip }
@@ -295,4 +296,21 @@ test "a tip that was heard in its window counts, unless one before it is unheard
   }
 
   expect despite_omissions >= 100
+}
+
+test "however long the windows are, the best plan is found promptly" {
+  set_time_limit(120s)
+  for seed in 0..100 {
+    // Once the short windows have closed, each tip needs one more week at most.
+    var season = Season { ..random_season(u64(seed), Limits { ..small, tips: 8 }), week_count: 14 }
+    var rng = random.new(~u64(seed))
+    for edit own in season.tips {
+      if rng.below(3) > 0 { own.closes += 999_999 }
+    }
+
+    made = tasks.isolated(limits: tasks.Limits { cpu: :total(2s) }, () => season.planned(1000))
+    weeks = season.weeks_in(made)
+    expect made.is_search_complete and season.allows(weeks)
+    expect not season.can_beat(season.cost(weeks))
+  }
 }
