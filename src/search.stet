@@ -43,7 +43,7 @@ pub fn propose(plan: Plan, max_drafts: Size) -> Proposal {
 
   spans = spans_of(plan)
   var drafts: List<Draft> = [Draft {}], links = List<Link>(), is_complete = true
-  for week in plan.first_open..plan.end() {
+  for week in weeks_to_try(plan, spans) {
     due = due_by_recording(plan, spans, week)
     if due.is_empty() { continue }
 
@@ -84,6 +84,24 @@ fn spans_of(plan: Plan) -> List<Span> {
   }
 
   spans
+}
+
+// Until a window opens or closes, there's nothing to gain by leaving a week empty before a call. So
+// the best plan's calls come straight after such a change, and there's at most one for each tip.
+fn weeks_to_try(plan: Plan, spans: [Span]) -> List<Week> {
+  var changes: List<Week> = [plan.first_open]
+  for span in spans { changes.extend([span.start, span.end]) }
+  changes.retain(week => week >= plan.first_open)
+  changes.sort()
+
+  var weeks = List<Week>()
+  for at in 1..changes.size {
+    start = changes[at - 1]
+    open_count = spans.count(span => span.start <= start < span.end)
+    for week in start..min(changes[at], start + open_count) { weeks.push(week) }
+  }
+
+  weeks
 }
 
 fn due_by_recording(plan: Plan, spans: [Span], week: Week) -> Map<Recording, List<Due>> {
