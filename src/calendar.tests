@@ -175,3 +175,9 @@ test "tips whose windows have no real end are planned promptly" {
   made = tasks.isolated(limits: tasks.Limits { cpu: :total(5s) }, () => calendar(tips))
   expect made.omitted.is_empty() and made.plan.schedule.slots.size == 12
 }
+
+test "among many tips with long windows, one that an urgent tip depends on isn't put off" {
+  any_time: List<(Name, Request)> = List.filled_by(15, n => ("tip {n}", tip("R{n}", 0, 180)))
+  made = calendar(any_time + [("soil", tip("SOIL", 0, 200)), ("npk", tip("NPK", 35, 41, ["soil"]))])
+  expect made.omitted.is_empty()
+}
