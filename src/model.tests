@@ -246,6 +246,42 @@ test "in a year of about eighty tips, a plan that's known to fit them all is mat
   expect made.is_search_complete and season.cost(weeks) <= season.cost(known)
 }
 
+// Like that, but for half a year, with so many long windows that the search has to drop drafts.
+fn season_with_long_windows(seed: u64) -> (Season, List<Int?>) {
+  var rng = random.new(seed), tips = List<Tip>(), weeks = List<Int?>()
+  for week in 0..36 + rng.below(10) {
+    if week < 26 and rng.below(5) < 2 { continue }
+    var own = Tip { recording: "R{week}", opens: 0, closes: 7 * week, after: [] }
+    if week < 26 {
+      if rng.below(3) == 0 {
+        own.closes = 364
+      } else {
+        own.opens = 7 * week - rng.below(18)
+        own.closes += rng.below(18)
+      }
+
+      if not tips.is_empty() and rng.below(5) < 2 {
+        own.after.push(tips.size - 1 - rng.below(min(tips.size, 6)))
+      }
+    }
+
+    tips.push(own)
+    weeks.push(week)
+  }
+
+  (Season { tips, slots: [], today: 0, week_count: 53 }, weeks)
+}
+
+test "where there's room for every tip, a search that drops drafts still fits them all" {
+  set_time_limit(120s)
+  for seed in 0..100 {
+    (season, known) = season_with_long_windows(u64(seed))
+    made = season.planned(1000)
+    expect season.allows(known) and season.allows(season.weeks_in(made))
+    expect not made.is_search_complete and made.omitted.is_empty()
+  }
+}
+
 test "even after a short search, the plan is allowed and its reasons are true" {
   (limits, season_count) = each((small, 5000), (large, 1000))
   for seed in 0..season_count {
