@@ -17,8 +17,8 @@ pub data Proposal { calls: List<(Week, Recording)>, is_complete: Bool }
 type TipIndex = Size
 
 // `end` is the week after a tip's window. From `matters_until` on, the windows of the tips that
-// depend on it have closed too.
-type Span { start: Week, end: Week, matters_until: Week }
+// depend on it have closed too. It has to be played before `deadline` to leave them all a week.
+type Span { start: Week, end: Week, matters_until: Week, deadline: Int }
 
 // A tip that can go in this week's call, in any draft that has the tips it waits for.
 type Due { tip: TipIndex, waits_for: List<TipIndex> }
@@ -73,13 +73,16 @@ pub fn propose(plan: Plan, max_drafts: Size) -> Proposal {
 fn spans_of(plan: Plan) -> List<Span> {
   var spans = plan.requests.map((_, tip) => {
     end = plan.schedule.weeks_before(tip.closes + 1)
-    Span { start: plan.schedule.weeks_before(tip.opens), end, matters_until: end }
+    Span { start: plan.schedule.weeks_before(tip.opens), end, matters_until: end, deadline: end }
   })
 
-  for at in 0..spans.size {
+  // A tip has more prerequisites than any that it depends on, so this goes from last to first.
+  positions = List.filled_by(spans.size, at => at)
+  for at in positions.sorted_by(at => -plan.requests.value_at(at).prerequisites.size) {
     for id in plan.requests.value_at(at).after {
       earlier = plan.requests.position(id) else continue
       spans[earlier].matters_until = max(spans[earlier].matters_until, spans[at].end)
+      spans[earlier].deadline = min(spans[earlier].deadline, spans[at].deadline - 1)
     }
   }
 
@@ -183,7 +186,7 @@ fn offer(edit moves: Map<List<TipIndex>, Move>, placed: [TipIndex], move: Move) 
 // unused, then those with the most tips, and then those that took the most urgent ones.
 fn promise(placed: [TipIndex], score: Score, spans: [Span], week: Week) -> (Int, Int, Int) {
   still_open = placed.count(tip => spans[tip].end > week + 1)
-  weeks_to_spare = placed.sum(tip => max(0, spans[tip].end - (week + 1)))
+  weeks_to_spare = placed.sum(tip => max(0, spans[tip].deadline - (week + 1)))
   (still_open - score.tips, -score.tips, weeks_to_spare)
 }
 
