@@ -64,6 +64,9 @@ pub fn Catalog.parse(source: [u8]) -> Catalog {
 }
 
 pub fn Catalog.new(take tips: Map<Name, Tip>) -> Catalog {
+  // The rules about a report are in terms of these, so they have to be the ones in the file.
+  claim if succeeds { identical(result.tips, old tips) }
+
   var spellings = Map<Text, Name>()
   for id, tip in tips {
     invariant every done, own in tips {
