@@ -46,6 +46,8 @@ bola: CS1;2027-03-29;-,MAIZE_PLANT*,NPK*,WEED,-,UREA
 | 1 | Some farmers were refused, as for an unknown crop or a damaged string. Standard error says why, and the others are printed. |
 | 2 | A file or an option is wrong, and nothing is printed. |
 | 3 | The output couldn't be written. |
+| 101 | The program or its Python crashed, so the output is incomplete. |
+| 141 | Whatever was reading the output closed it, as `head` does. |
 
 ## What's proved
 The proofs start from the tips, one farmer's entry and today's date, once the files have been read. They end at that farmer's report, before it's printed. What they say of a string is what the old reader reads in it. The claims are on `Farmer.advise` in src/farmers.stet, in the terms of src/rules.stet, which uses none of the planner's code.

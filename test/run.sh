@@ -35,5 +35,11 @@ if [ -w /dev/full ]; then
   expect_exit 3 sh -c '"$PROGRAM" tips.json farmers.json --today 2027-04-15 > /dev/full'
 fi
 
+# There's far more output than a pipe holds, so the program sees that its reader has gone.
+entry='{"plantings": {"maize": "2027-04-20"}, "first_call": "2027-04-19"}'
+echo "{$(seq 5000 | sed "s/.*/\"&\": $entry/" | paste -sd, -)}" > many.json
+{ "$PROGRAM" tips.json many.json --today 2027-04-15 || echo "$?" > code; } | head -n 1 > out
+expect_text code 141
+
 expect_exit 0 "$PROGRAM" --help
 expect_text out usage
