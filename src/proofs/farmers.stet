@@ -91,6 +91,16 @@ proof fn done_is_covered(
 
   shown_where_placed(plan, calls, id)
   same_calls_left(plan, tips, plantings, today, id, week)
+
+  // The calls that are shown as made are recorded ones, which is where the planner looks.
+  prove every call in calls {
+    if call.status is :made {
+      any heard, slot in plan.recorded.slots {
+        slot == :made(call.recording) and call.date.day_number() == plan.recorded.day(heard)
+      }
+    }
+  }
+
   if plan.requests.get(id) is some(tip) {
     prove every heard, _ in plan.recorded.slots {
       day = plan.recorded.day(heard)
