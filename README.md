@@ -56,7 +56,7 @@ For every farmer who gets a schedule:
 - **The report shows the string's calls,** each once and in order, with its slot's date and recording, and rightly as made, missed or planned.
 - **Windows.** A tip's call is inside its window, plays its recording and wasn't missed. Every call to come is for at least one tip.
 - **Order.** A tip is in a later call than each scheduled one that it depends on, directly or through others. If one that it lists in `after` is left out, the farmer has already heard that recording, and its window has no later call that's still to come or that played it. A call that's shown for another tip counts as hearing it only if it came after the window.
-- **Nothing goes missing.** Every tip for a planted crop is either in one call or listed once as omitted, with the right window. No other tip is shown.
+- **Nothing goes missing.** Every tip for a planted crop is either in one call or listed once as omitted, with the right window. No other tip is shown. No two of the tips' crops differ only in case, spaces at the ends or how an accent is encoded.
 - **No room is wasted.** A tip is left out only if no call could carry it as the schedule stands. Each week of its window is past without its recording having been heard, plays another recording, or still has to wait for a tip that it depends on.
 - **The past stays.** The first call's date, the calls that were made, and the missed and empty slots before today are all unchanged, and no other call is marked as made. A new farmer's string starts on their `first_call`, and has no made or missed call.
 
@@ -68,6 +68,7 @@ A farmer is refused only for giving both or neither of `schedule` and `first_cal
 - The Python, and that it accepts the strings that are written.
 - Reading the files, refusing tips that depend on each other in a circle, finding today's date, printing and the exit codes.
 - That the reasons are true. On 2,000 random farms, from the two files on, every word of the text and the JSON is compared with a model's.
-- That the plan has the most tips in the fewest calls. A model looks for a better one in seasons of up to 14 tips and 12 weeks. In a year of about 80 tips, the plan only has to match one that's known to fit them all.
+- That a tip which was heard isn't repeated without cause.
+- That the plan has the most tips in the fewest calls. A model looks for a better one in seasons of up to 14 tips and 12 weeks, and of up to 8 tips with very long windows. In a year of about 80 tips, the plan only has to match one that's known to fit them all. Where the search meets its limit, below, it only has to fit every tip in seasons that have room for them.
 
-Where very many windows overlap, the search keeps only its 1,000 most promising drafts each week. The rules above still hold, but a better plan may exist. The report says so if it left a tip out, and `is_search_complete` is false in the JSON. Farmers with one to four crops of 15 tips each take about 2 ms apiece, and about one in a hundred meets that limit.
+Where very many windows overlap, the search keeps only its 1,000 most promising drafts each week. The rules above still hold, but a better plan may exist. The report says so if it left a tip out, and `is_search_complete` is false in the JSON. Farmers with one to four crops of 15 tips each take 1 or 2 ms apiece. How many meet that limit depends on the tips: from none to nearly half, in generated sets.
