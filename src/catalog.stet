@@ -14,6 +14,13 @@ pub type Name = Text
 // Days after planting, or before it if negative. No two dates are further apart than this.
 pub type Offset = Int where -3_652_424 <= it <= 3_652_424
 
+// One tip outweighs any number of those with a lower rank.
+pub table Priority | rank: Int {
+  high             | 2
+  normal           | 1
+  low              | 0
+}
+
 // The window includes both of its ends. `after` names the tips that this one depends on.
 pub data Tip {
   crop: Name,
@@ -21,6 +28,7 @@ pub data Tip {
   from_day: Offset,
   to_day: Offset,
   after: List<Name> = [],
+  priority: Priority = :normal,
 } where from_day <= to_day, "from_day is after to_day"
 
 Tip is Json
@@ -139,18 +147,25 @@ fn with_prerequisites(after: [Name], lists: Map<Name, List<Name>>) -> List<Name>
   names
 }
 
-// A tip with one farmer's dates. It's useful from the day `opens` through the day `closes`.
+// A tip with one farmer's dates and priority. It's useful from the day `opens` through the day
+// `closes`.
 pub data Request {
   recording: Recording,
   opens: DayNumber,
   closes: DayNumber,
   after: List<Name>,
   prerequisites: List<Name>,
+  priority: Priority,
 }
 
 pub type BadPlanting = unknown_crop(Name) | outside_calendar(Name)
 
-pub fn Catalog.requests(self, plantings: Map<Name, Date>) -> Map<Name, Request> {
+// `priorities` are the farmer's own, which replace the tips'.
+pub fn Catalog.requests(
+  self,
+  plantings: Map<Name, Date>,
+  priorities: Map<Text, Priority>,
+) -> Map<Name, Request> {
   claim if succeeds { @are_requests(result, plantings) }
   claim if fails { rules.has_bad_planting(plantings, self) }
 
@@ -167,7 +182,9 @@ pub fn Catalog.requests(self, plantings: Map<Name, Date>) -> Map<Name, Request> 
     invariant every done, request in requests { @is_request(done, request, plantings) }
 
     planted = plantings.get(tip.crop) else continue
-    requests[id] = tip.dated(planted, @prerequisites[id]) else fail BadPlanting.outside_calendar(id)
+    priority = priorities.get(id) else tip.priority
+    requests[id] =
+      tip.dated(planted, @prerequisites[id], priority) else fail BadPlanting.outside_calendar(id)
   }
 
   requests
@@ -200,8 +217,8 @@ spec fn is_dated(request: Request, tip: Tip, planted: Date) -> Bool {
     and request.closes == planted.day_number() + tip.to_day
 }
 
-fn Tip.dated(self, planted: Date, prerequisites: List<Name>) -> Request? {
+fn Tip.dated(self, planted: Date, prerequisites: List<Name>, priority: Priority) -> Request? {
   opens = try DayNumber.of(planted.day_number() + @from_day)
   closes = try DayNumber.of(planted.day_number() + @to_day)
-  Request { recording: @recording, opens, closes, after: @after, prerequisites }
+  Request { recording: @recording, opens, closes, after: @after, prerequisites, priority }
 }

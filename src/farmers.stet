@@ -4,7 +4,7 @@ part proofs/farmers
 import json { Json }
 import time { Date }
 import ./calendar { Calendar }
-import ./catalog { Catalog, Name, Request }
+import ./catalog { Catalog, Name, Priority, Request }
 import ./old_reader { OldReader, Unreadable }
 import ./plan { CallInFuture, Plan, could_follow, has_rival }
 import ./report { Call, Report }
@@ -12,7 +12,13 @@ import ./rules
 import ./schedule { Recording, Schedule, Week }
 
 // A farmer who's already being called has a `schedule`, and a new one has a `first_call`.
-pub data Farmer { plantings: Map<Name, Date>, schedule: Text?, first_call: Date? }
+// `priorities` is by tip. A key that couldn't even be a tip's name stops only this farmer.
+pub data Farmer {
+  plantings: Map<Name, Date>,
+  schedule: Text?,
+  first_call: Date?,
+  priorities: Map<Text, Priority> = Map(),
+}
 
 pub Farmer is Json
 
@@ -171,6 +177,7 @@ pub fn Farmer.advise(self, tips: Catalog, today: Date) -> Report {
   claim if fails {
     (@schedule is none) == (@first_call is none)
       or rules.has_bad_planting(@plantings, tips)
+      or rules.names_unknown_tip(@priorities, tips)
       or OldReader.parse failed _
       or Schedule.write failed _
       or any OldReader.parse(text) returned was {
@@ -178,7 +185,16 @@ pub fn Farmer.advise(self, tips: Catalog, today: Date) -> Report {
       }
   }
 
-  requests = tips.requests(@plantings) catch e {
+  // A misspelled tip doesn't quietly lose the priority that it was meant to have.
+  claim if rules.names_unknown_tip(@priorities, tips) { fails }
+
+  for id, _ in @priorities {
+    if not tips.tips.has(id) {
+      fail Refusal { why: "there's a priority for {id}, which isn't a tip" }
+    }
+  }
+
+  requests = tips.requests(@plantings, @priorities) catch e {
     fail Refusal {
       why: match e {
         :unknown_crop(crop) => "there are no tips for the crop {crop}"

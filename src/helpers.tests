@@ -1,5 +1,5 @@
 import time { Date }
-import ./catalog { Name, Request }
+import ./catalog { Name, Priority, Request }
 import ./schedule { Recording, Schedule, Slot }
 
 pub fn date(text: Str) -> Date { Date.parse(text) else panic("that's a date") }
@@ -18,6 +18,7 @@ pub fn tip(
   closes: Int,
   after: List<Name> = [],
   indirectly_after: List<Name> = [],
+  priority: Priority = :normal,
 ) -> Request {
   Request {
     recording,
@@ -25,6 +26,7 @@ pub fn tip(
     closes: day(closes).day_number(),
     after,
     prerequisites: after + indirectly_after,
+    priority,
   }
 }
 

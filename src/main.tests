@@ -97,6 +97,52 @@ test "a farmer whose entry is wrong doesn't stop the others" {
   expect Stdout.out.starts_with("amina: ") and not Stdout.out.contains("bola")
 }
 
+test "a farmer whose priorities name a tip that doesn't exist is refused" {
+  id = each("maize-striga", "Maize-weed", "maize", "")
+  bola = amina.replace("amina", "bola").replace("}, ", "}, \"priorities\": \{\"{id}\": \"high\"}, ")
+  expect run_with("{bola}, {amina}") == 1
+  expect Log.lines == ["crop-calendar: bola: there's a priority for {id}, which isn't a tip"]
+  expect Stdout.out.starts_with("amina: ") and not Stdout.out.contains("bola")
+}
+
+test "a priority that isn't high, normal or low makes either file wrong" {
+  wrong =
+    each(`"urgent"`, `"High"`, `""`, "null", "0", `["high"]`, `{"high": []}`, `{"high": null}`)
+  catalog = tips.replace(`"to_day": 0`, "\"to_day\": 0, \"priority\": {wrong}")
+  expect run_with(amina, catalog: catalog) == 2
+  expect run_with(amina.replace("}, ", "}, \"priorities\": \{\"maize-weed\": {wrong}}, ")) == 2
+  expect Stdout.out == ""
+  expect Log.lines[0].contains("maize-plant.priority")
+  expect Log.lines[1].contains("amina.priorities.maize-weed")
+}
+
+test "a left-out tip shows the priority that it has for that farmer, unless that's normal" {
+  catalog = tips.replace(`"to_day": 0`, `"to_day": 0, "priority": "high"`)
+  bola = `
+    "bola": {"plantings": {"maize": "2027-04-06"}, "first_call": "2027-04-05",
+      "priorities": {"maize-plant": "normal", "maize-weed": "low", "cassava-weed": "high"}}
+    `
+  expect run_with("{bola}, {amina}", catalog: catalog) == 0
+  expect Stdout.out == """
+    bola: CS1;2027-04-05;
+      Left out: maize-plant, useful 2027-03-30 to 2027-04-06.
+        It's too late for every call in its window.
+      Left out: maize-weed (low priority), useful 2027-04-20 to 2027-04-26.
+        It has to come after maize-plant, which is left out.
+    amina: CS1;2027-04-05;-,-,-,WEED
+      2027-04-26  planned  WEED  cassava-weed
+      Left out: maize-plant (high priority), useful 2027-03-30 to 2027-04-06.
+        It's too late for every call in its window.
+      Left out: maize-weed, useful 2027-04-20 to 2027-04-26.
+        It has to come after maize-plant, which is left out.
+
+    """
+
+  expect run_with(amina, ["--json", "--today", "2027-04-06"], catalog) == 0
+  expect Stdout.out.contains(`in its window.","priority":"high"}`)
+  expect Stdout.out.contains(`which is left out."}`)
+}
+
 test "a farmers' file that can't be understood gives no schedules" {
   entries =
     each("{amina}, {amina}", amina.replace("cassava", "maize"), amina.replace("04-06", "02-30"))

@@ -4,7 +4,7 @@ import json { Json }
 import time { Date }
 import unicode
 import ./calendar { Calendar, Reason }
-import ./catalog { Name }
+import ./catalog { Name, Priority }
 import ./old_reader { OldReader }
 import ./plan { Plan }
 import ./rules
@@ -12,7 +12,16 @@ import ./schedule { Recording, Week }
 
 pub type Status = made | missed | planned
 pub data Call { date: Date, recording: Recording, status: Status, tips: List<Name> }
-pub data Omission { tip: Name, useful_from: Date, useful_to: Date, why: Text }
+
+pub data Omission {
+  tip: Name,
+  useful_from: Date,
+  useful_to: Date,
+  why: Text,
+  priority: Priority = :normal,
+}
+
+Omission is Json { omits_defaults = true }
 
 pub data Report {
   schedule: Text,
@@ -136,6 +145,7 @@ fn omission(id: Name, reason: Reason, plan: Plan) -> Omission {
     useful_from: Date.from_day_number(tip.opens),
     useful_to: Date.from_day_number(tip.closes),
     why,
+    priority: tip.priority,
   }
 }
 
@@ -169,7 +179,13 @@ pub fn Report.for_people(self, farmer: Name) -> Text {
     @calls.map(call => ["{call.date}", call.status.name, call.recording, call.tips.join(", ")])
   for line in unicode.format_table(rows, []).lines() { text += "  {line}\n" }
   for omitted in @omitted {
-    text += "  Left out: {omitted.tip}, useful {omitted.useful_from} to {omitted.useful_to}.\n"
+    name = if omitted.priority is :normal {
+      omitted.tip
+    } else {
+      "{omitted.tip} ({omitted.priority.name} priority)"
+    }
+
+    text += "  Left out: {name}, useful {omitted.useful_from} to {omitted.useful_to}.\n"
     text += "    {omitted.why}\n"
   }
 

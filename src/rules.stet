@@ -2,7 +2,7 @@
 // files, the strings as the old reader reads them, and the report. They mustn't call the planner or
 // Schedule's methods, or one slip there would change both the code and its claims.
 import time { Date }
-import ./catalog { Catalog, Name, Tip }
+import ./catalog { Catalog, Name, Priority, Tip }
 import ./report { Call, Report }
 import ./schedule { Recording, Schedule, Slot, Week }
 
@@ -221,6 +221,10 @@ pub spec fn has_bad_planting(plantings: Map<Name, Date>, tips: Catalog) -> Bool 
           or planted.day_number() + tip.to_day
             > Date { year: 9999, month: 12, day: 31 }.day_number())
     }
+}
+
+pub spec fn names_unknown_tip(priorities: Map<Text, Priority>, tips: Catalog) -> Bool {
+  any id, _ in priorities { not tips.tips.has(id) }
 }
 
 pub spec fn has_call_made_after(schedule: Schedule, today: Date) -> Bool {
