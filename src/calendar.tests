@@ -1,4 +1,5 @@
 import tasks
+import ./catalog { Priority }
 import ./helpers { day, recorded, tip }
 import ./schedule { Slot }
 
@@ -180,4 +181,33 @@ test "among many tips with long windows, one that an urgent tip depends on isn't
   any_time: List<(Name, Request)> = List.filled_by(15, n => ("tip {n}", tip("R{n}", 0, 180)))
   made = calendar(any_time + [("soil", tip("SOIL", 0, 200)), ("npk", tip("NPK", 35, 41, ["soil"]))])
   expect made.omitted.is_empty()
+}
+
+test "one tip outweighs any number of less important ones that could share its call" {
+  (more, less): (Priority, Priority) = each((:high, :normal), (:high, :low), (:normal, :low))
+  crowd: List<(Name, Request)> = List.filled_by(50, n => ("{n}", tip("A", 0, 0, priority: less)))
+  made = calendar(crowd + [("alone", tip("B", 0, 0, priority: more))])
+  expect made.plan.schedule.slots == [:planned("B")]
+}
+
+test "a low tip takes a normal one's week only if that fits a high tip that depends on it" {
+  (opens, first): (Int, Slot) = each((7, :planned("SOIL")), (8, :planned("STEMS")))
+  made = calendar([
+    ("stems", tip("STEMS", 0, 0)),
+    ("soil", tip("SOIL", 0, 0, priority: :low)),
+    ("npk", tip("NPK", opens, 13, ["soil"], priority: :high)),
+  ])
+
+  expect made.plan.schedule.slots[0] == first
+}
+
+test "a high tip takes a later week if that fits more" {
+  made = calendar([("a", tip("A", 0, 7, priority: :high)), ("b", tip("B", 0, 0, priority: :low))])
+  expect made.plan.schedule.slots == [:planned("B"), :planned("A")]
+}
+
+test "a replay counts at its own priority" {
+  (priority, call): (Priority, Slot) = each((:high, :planned("A")), (:low, :planned("B")))
+  tips: List<(Name, Request)> = [("a", tip("A", 7, 7, priority: priority)), ("b", tip("B", 7, 7))]
+  expect calendar(tips, [:made("A")], today: 1).plan.schedule.slots == [:made("A"), call]
 }

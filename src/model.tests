@@ -3,7 +3,7 @@
 import random
 import tasks
 import ./calendar { Calendar, Reason }
-import ./catalog { Name, Request }
+import ./catalog { Name, Priority, Request }
 import ./helpers { day, recorded, tip }
 import ./schedule { Recording, Slot }
 
@@ -23,6 +23,7 @@ pub data Tip {
   closes: Int,
   after: List<Int>,
   is_planted: Bool = true,
+  priority: Priority = :normal,
 }
 
 pub data Season { tips: List<Tip>, slots: List<Slot>, today: Int, week_count: Int }
@@ -51,6 +52,12 @@ pub fn random_season(seed: u64, limits: Limits) -> Season {
   }
 
   Season { tips, slots, today, week_count: limits.weeks }
+}
+
+pub fn Season.with_priorities(take self, seed: u64) -> Season {
+  var rng = random.new(seed ^ 0x5eed_5eed)
+  for edit own in @tips { own.priority = Priority.all[rng.below(3)] }
+  self
 }
 
 pub fn Season.was_heard(self, recording: Recording, week: Int) -> Bool {
@@ -125,14 +132,27 @@ pub fn Season.allows(self, weeks: [Int?]) -> Bool {
 
 pub fn Season.all_weeks(self) -> List<Int> { List.filled_by(@week_count, week => Int(week)) }
 
-// The fewest tips left out, then the fewest new calls, and then the earliest weeks.
-pub fn Season.cost(self, weeks: [Int?]) -> (Int, Int, Int) {
+// The fewest high, normal and low tips left out, then the fewest new calls, and then the earliest
+// weeks.
+pub type Cost = ((Int, Int, Int), Int, Int)
+
+pub fn Season.cost(self, weeks: [Int?]) -> Cost {
+  var high = 0, normal = 0, low = 0
+  for at, week in weeks {
+    if week is not none { continue }
+    match @tips[at].priority {
+      :high => high += 1
+      :normal => normal += 1
+      :low => low += 1
+    }
+  }
+
   used = weeks.filter_map(week => week)
-  (weeks.size - used.size, Set.of(used).count(week => not @is_past(week)), used.sum())
+  ((high, normal, low), Set.of(used).count(week => not @is_past(week)), used.sum())
 }
 
 // Tries every way to go on from the weeks of the first few tips.
-fn Season.least_cost(self, weeks: List<Int?>) -> (Int, Int, Int)? {
+fn Season.least_cost(self, weeks: List<Int?>) -> Cost? {
   if weeks.size == @tips.size {
     return if @allows(weeks) { @cost(weeks) } else { none }
   }
@@ -144,7 +164,7 @@ fn Season.least_cost(self, weeks: List<Int?>) -> (Int, Int, Int)? {
 // Looks for an allowed plan that costs less, in seasons that are too large for `least_cost`. No
 // part of a cost ever falls as tips are added, so it gives up on a start that already costs as
 // much.
-pub fn Season.can_beat(self, cost: (Int, Int, Int), weeks: List<Int?> = []) -> Bool {
+pub fn Season.can_beat(self, cost: Cost, weeks: List<Int?> = []) -> Bool {
   if @cost(weeks) >= cost { return false }
   if weeks.size == @tips.size { return true }
   @all_weeks().any(week => @allows_next(weeks, week) and @can_beat(cost, weeks + [week]))
@@ -161,6 +181,7 @@ fn Season.planned(self, max_drafts: Size) -> Calendar {
       own.closes,
       own.after.map(n => "{n}"),
       @chain_behind(own).map(n => "{n}"),
+      own.priority,
     )
   }
 
@@ -192,7 +213,8 @@ fn Season.is_true(self, reason: Reason, own: Tip, weeks: [Int?]) -> Bool {
 }
 
 test "no allowed plan is better" (seed: u64) {
-  season = random_season(seed, small)
+  plain = random_season(seed, small)
+  season = each(plain, plain.with_priorities(seed))
   made = season.planned(1000)
   weeks = season.weeks_in(made)
   expect made.is_search_complete and season.allows(weeks)
@@ -200,7 +222,8 @@ test "no allowed plan is better" (seed: u64) {
 }
 
 test "the quicker model finds a better plan exactly when there is one" (seed: u64) {
-  season = random_season(seed, small)
+  plain = random_season(seed, small)
+  season = each(plain, plain.with_priorities(seed))
   (left_out, calls, delay) = season.least_cost([]) else panic("leaving every tip out is allowed")
   expect not season.can_beat((left_out, calls, delay))
   expect season.can_beat((left_out, calls, delay + 1))
@@ -208,8 +231,10 @@ test "the quicker model finds a better plan exactly when there is one" (seed: u6
 
 test "no allowed plan is better in a large season" {
   set_time_limit(120s)
+  has_priorities = each(false, true)
   for seed in 0..3000 {
-    season = random_season(u64(seed), large)
+    var season = random_season(u64(seed), large)
+    if has_priorities { season = season.with_priorities(u64(seed)) }
     made = season.planned(1000)
     weeks = season.weeks_in(made)
     expect made.is_search_complete and season.allows(weeks)
@@ -336,9 +361,11 @@ test "a tip that was heard in its window counts, unless one before it is unheard
 
 test "however long the windows are, the best plan is found promptly" {
   set_time_limit(120s)
+  has_priorities = each(false, true)
   for seed in 0..100 {
     // Once the short windows have closed, each tip needs one more week at most.
     var season = Season { ..random_season(u64(seed), Limits { ..small, tips: 8 }), week_count: 14 }
+    if has_priorities { season = season.with_priorities(u64(seed)) }
     var rng = random.new(~u64(seed))
     for edit own in season.tips {
       if rng.below(3) > 0 { own.closes += 999_999 }

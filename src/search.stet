@@ -4,6 +4,7 @@
 // It goes a week at a time, and tries each recording that's due, and no call, after each draft of
 // the weeks before. Two drafts that agree on the tips that still matter have the same future, so
 // only the better one is kept.
+import ./catalog { Priority }
 import ./plan { Plan }
 import ./schedule { Recording, Week }
 
@@ -18,15 +19,16 @@ type TipIndex = Size
 
 // `end` is the week after a tip's window. From `matters_until` on, the windows of the tips that
 // depend on it have closed too. It has to be played before `deadline` to leave them all a week.
-type Span { start: Week, end: Week, matters_until: Week, deadline: Int }
+// `worth` is what it adds to a score.
+type Span { start: Week, end: Week, matters_until: Week, deadline: Int, worth: Int }
 
 // A tip that can go in this week's call, in any draft that has the tips it waits for.
 type Due { tip: TipIndex, waits_for: List<TipIndex> }
 
-type Score { tips: Int = 0, calls: Int = 0, delay: Int = 0 }
+type Score { tips: Int = 0, worth: Int = 0, calls: Int = 0, delay: Int = 0 }
 
-// Lower is better: the most tips, then the fewest calls, and then the earliest advice.
-fn Score.rank(self) -> (Int, Int, Int) { (-@tips, @calls, @delay) }
+// Lower is better: the most worth, then the fewest calls, and then the earliest advice.
+fn Score.rank(self) -> (Int, Int, Int) { (-@worth, @calls, @delay) }
 
 // Drafts share their earlier calls, as a chain through one list of these.
 type Link { week: Week, recording: Recording, previous: Size? }
@@ -70,10 +72,22 @@ pub fn propose(plan: Plan, max_drafts: Size) -> Proposal {
   Proposal { calls: calls_of(best, links), is_complete }
 }
 
+// A tip is worth more than all the less important ones together.
+fn worth_of(priority: Priority, plan: Plan) -> Int {
+  var worth = 1
+  for lower in Priority.all.filter(other => other.rank < priority.rank) {
+    worth *= 1 + plan.requests.count((_, tip) => tip.priority == lower)
+  }
+
+  worth
+}
+
 fn spans_of(plan: Plan) -> List<Span> {
+  worths = Map.of(Priority.all, priority => (priority, worth_of(priority, plan)))
   var spans = plan.requests.map((_, tip) => {
     end = plan.schedule.weeks_before(tip.closes + 1)
-    Span { start: plan.schedule.weeks_before(tip.opens), end, matters_until: end, deadline: end }
+    start = plan.schedule.weeks_before(tip.opens)
+    Span { start, end, matters_until: end, deadline: end, worth: worths[tip.priority] }
   })
 
   // A tip has more prerequisites than any that it depends on, so this goes from last to first.
@@ -163,6 +177,7 @@ fn best_moves(
         }
 
         score.tips += 1
+        score.worth += spans[option.tip].worth
         score.delay += week
         if spans[option.tip].matters_until > week + 1 { placed.push(option.tip) }
       }
