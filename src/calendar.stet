@@ -3,7 +3,7 @@ import time { Date }
 import ./catalog { Name, Request }
 import ./plan { Plan }
 import ./rules
-import ./schedule { Schedule, Week }
+import ./schedule { Recording, Schedule, Week }
 import ./search
 
 pub type Reason =
@@ -24,6 +24,11 @@ pub type Calendar {
   // No tip is left out while a call could carry it.
   claim every id, _ in @omitted {
     every week: Week { not @plan.can_place(id, week) }
+  }
+
+  // Nor is one left out for less important advice.
+  claim every id, tip in @plan.requests {
+    every week: Week { @plan.weeks.has(id) or not @plan.can_displace(tip, week) }
   }
 
 pub fn Calendar.new(
@@ -63,14 +68,49 @@ pub fn Calendar.new(
     }
   }
 
-  var plan = Plan.new(requests, recorded, today)
-  plan.fill(plan.first_open)  // Calls that were made count for the tips that they carried.
-  proposal = search.propose(plan, max_drafts)
-  for (week, recording) in proposal.calls { plan.play(recording, week) }
-  plan.fill(plan.end())  // A search that dropped drafts may have left room.
+  var past = Plan.new(requests, recorded, today)
+  past.fill(past.first_open)  // Calls that were made count for the tips that they carried.
+  proposal = search.propose(past, max_drafts)
+  var plan = with_calls(past, proposal.calls)
+
+  // A search that dropped drafts may have kept the wrong tips. Each round gains one and loses only
+  // less important ones, so this ends.
+  while better_call(plan) is some((week, recording)) {
+    plan = with_calls(past, calls_with(plan, week, recording))
+  }
 
   omitted = left_out_of(plan)
   Calendar { plan, omitted, is_search_complete: proposal.is_complete }
+}
+
+// Plays the calls, which are in order, and then uses any room that they leave.
+fn with_calls(take plan: Plan, calls: [(Week, Recording)]) -> Plan {
+  for (week, recording) in calls { plan.play(recording, week) }
+  plan.fill(plan.end())
+  plan
+}
+
+// Finds a call that a left-out tip should take over from less important ones.
+fn better_call(plan: Plan) -> (Week, Recording)? {
+  for id, tip in plan.requests {
+    if plan.weeks.has(id) { continue }
+    for week, _ in plan.schedule.slots {
+      if plan.can_displace(tip, week) { return (week, tip.recording) }
+    }
+  }
+
+  none
+}
+
+// Returns the plan's calls, with another recording in one week.
+fn calls_with(plan: Plan, changed: Week, replacement: Recording) -> List<(Week, Recording)> {
+  var calls = List<(Week, Recording)>()
+  for week, slot in plan.schedule.slots {
+    :planned(recording) = slot else continue
+    calls.push((week, if week == changed { replacement } else { recording }))
+  }
+
+  calls
 }
 
 fn left_out_of(plan: Plan) -> Map<Name, Reason> {

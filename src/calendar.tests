@@ -211,3 +211,17 @@ test "a replay counts at its own priority" {
   tips: List<(Name, Request)> = [("a", tip("A", 7, 7, priority: priority)), ("b", tip("B", 7, 7))]
   expect calendar(tips, [:made("A")], today: 1).plan.schedule.slots == [:made("A"), call]
 }
+
+test "where the search meets its limit, the most important tips still get the weeks" {
+  tips: List<(Name, Request)> = List.filled_by(30, n => {
+    ("tip {n}", tip("R{n}", 0, 7 * 11, priority: Priority.all[2 - n / 10]))
+  })
+
+  made = calendar(tips)
+  expect not made.is_search_complete
+  counts = Priority.all.map(priority => {
+    made.plan.weeks.count((id, _) => made.plan.requests[id].priority == priority)
+  })
+
+  expect counts == [10, 2, 0]
+}

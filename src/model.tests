@@ -171,6 +171,26 @@ pub fn Season.can_beat(self, cost: Cost, weeks: List<Int?> = []) -> Bool {
     or @can_beat(cost, weeks + [none])
 }
 
+pub fn Tip.matters_as_much_as(self, other: Tip) -> Bool {
+  @priority == other.priority or @priority is :high or other.priority is :low
+}
+
+// Says whether that week's call has a tip that matters as much as this one.
+pub fn Season.has_match_for(self, own: Tip, week: Int, weeks: [Int?]) -> Bool {
+  for at, other in @tips {
+    if weeks[at] == week and other.matters_as_much_as(own) { return true }
+  }
+
+  false
+}
+
+// Says whether a scheduled tip matters as much as `own`, and depends on one in that week's call.
+pub fn Season.defends(self, later: Int, week: Int, own: Tip, weeks: [Int?]) -> Bool {
+  weeks[later] is not none
+    and @tips[later].matters_as_much_as(own)
+    and @chain_behind(@tips[later]).any(earlier => weeks[earlier] == week)
+}
+
 fn Season.planned(self, max_drafts: Size) -> Calendar {
   // Tips are listed last first, so that they come before the ones they depend on.
   var requests = Map<Name, Request>()
@@ -309,8 +329,10 @@ test "where there's room for every tip, a search that drops drafts still fits th
 
 test "even after a short search, the plan is allowed and its reasons are true" {
   (limits, season_count) = each((small, 5000), (large, 1000))
+  has_priorities = each(false, true)
   for seed in 0..season_count {
-    season = random_season(u64(seed), limits)
+    var season = random_season(u64(seed), limits)
+    if has_priorities { season = season.with_priorities(u64(seed)) }
     made = season.planned(if seed % 2 == 0 { 1 } else { 1000 })
     weeks = season.weeks_in(made)
     expect season.allows(weeks)
@@ -323,6 +345,31 @@ test "even after a short search, the plan is allowed and its reasons are true" {
       if not season.is_past(week) { expect (slot is :empty) != weeks.has(week) }
     }
   }
+}
+
+test "even after a short search, no tip is left out for less important advice" {
+  set_time_limit(120s)
+  var defended = 0
+  for seed in 0..10_000 {
+    season = random_season(u64(seed), Limits { ..large, weeks: 8 }).with_priorities(u64(seed))
+    weeks = season.weeks_in(season.planned(1 + seed % 3))
+    expect season.allows(weeks)
+    for at, own in season.tips {
+      for week in season.all_weeks() {
+        could_use = not season.is_past(week)
+          and own.opens <= 7 * week <= own.closes
+          and season.is_in_order(own, week, weeks)
+        if weeks[at] is none and could_use and not season.has_match_for(own, week, weeks) {
+          expect List
+            .filled_by(weeks.size, later => season.defends(later, week, own, weeks))
+            .has(true)
+          defended += 1
+        }
+      }
+    }
+  }
+
+  expect defended >= 100
 }
 
 // This doesn't use `is_in_order`, so that a rule of order that's too strict can't excuse itself.

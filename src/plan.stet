@@ -1,7 +1,7 @@
 // One farmer's schedule, along with the week that each tip is in. Only this module can change a
 // Plan, so its rules hold whichever weeks a caller proposes.
 import time { Date }
-import ./catalog { Name, Request }
+import ./catalog { Name, Priority, Request }
 import ./schedule { Recording, Schedule, Week }
 
 pub type Plan {
@@ -196,6 +196,31 @@ pub fn Plan.can_place(self, id: Name, week: Week) -> Bool {
     and @can_play(tip.recording, week)
     and tip.after.all(earlier => @is_done_before(earlier, week))
     and tip.prerequisites.all(earlier => not @is_pending(earlier, week))
+}
+
+// Says whether that week's call has a tip of at least that priority.
+pub fn Plan.carries(self, week: Week, priority: Priority) -> Bool {
+  @weeks.any((id, placed) => placed == week and @requests[id].priority.rank >= priority.rank)
+}
+
+// Returns the scheduled tips of at least that priority that depend on one in that week's call, in
+// the order of the requests.
+pub fn Plan.tips_needing(self, week: Week, priority: Priority) -> List<Name> {
+  @requests.keys().filter(id => {
+    tip = @requests[id]
+    tip.priority.rank >= priority.rank
+      and @weeks.has(id)
+      and tip.prerequisites.any(earlier => @weeks.get(earlier) == week)
+  })
+}
+
+// Says whether the tip could take over that week's call, and cost only less important tips.
+pub fn Plan.can_displace(self, tip: Request, week: Week) -> Bool {
+  week >= @first_open
+    and tip.opens <= @schedule.day(week) <= tip.closes
+    and not @carries(week, tip.priority)
+    and @first_awaited(tip, week) is none
+    and @tips_needing(week, tip.priority).is_empty()
 }
 
 // Schedules a tip for that week, in the same call as any others that have its recording.
