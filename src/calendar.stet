@@ -1,6 +1,6 @@
 // A finished plan, with the reason for each tip that it leaves out.
 import time { Date }
-import ./catalog { Name, Request }
+import ./catalog { Name, Priority, Request }
 import ./plan { Plan }
 import ./rules
 import ./schedule { Recording, Schedule, Week }
@@ -70,17 +70,39 @@ pub fn Calendar.new(
 
   var past = Plan.new(requests, recorded, today)
   past.fill(past.first_open)  // Calls that were made count for the tips that they carried.
-  proposal = search.propose(past, max_drafts)
-  var plan = with_calls(past, proposal.calls)
+  proposal = search.propose(past, max_drafts, :urgency)
+  var plan = settled(past, proposal.calls)
 
-  // A search that dropped drafts may have kept the wrong tips. Each round gains one and loses only
-  // less important ones, so this ends.
-  while better_call(plan) is some((week, recording)) {
-    plan = with_calls(past, calls_with(plan, week, recording))
+  // Going by urgency fits the most tips, but may drop one that a more important tip depends on.
+  if not proposal.is_complete and plan.weeks.size < requests.size and priorities_differ(requests) {
+    other = settled(past, search.propose(past, max_drafts, :priority).calls)
+    if tip_counts(other) > tip_counts(plan) { plan = other }
   }
 
   omitted = left_out_of(plan)
   Calendar { plan, omitted, is_search_complete: proposal.is_complete }
+}
+
+fn priorities_differ(requests: Map<Name, Request>) -> Bool {
+  Set.of(requests.map((_, tip) => tip.priority)).size > 1
+}
+
+// Counts the scheduled tips of each priority, from high to low.
+fn tip_counts(plan: Plan) -> List<Int> {
+  Priority.all.map(priority => plan.weeks.count((id, _) => plan.requests[id].priority == priority))
+}
+
+// Makes a plan from a search's calls. One that dropped drafts may have kept the wrong tips, so
+// more important ones then take over calls.
+fn settled(past: Plan, calls: [(Week, Recording)]) -> Plan {
+  var plan = with_calls(past, calls)
+
+  // Each round gains a tip and loses only less important ones, so this ends.
+  while better_call(plan) is some((week, recording)) {
+    plan = with_calls(past, calls_with(plan, week, recording))
+  }
+
+  plan
 }
 
 // Plays the calls, which are in order, and then uses any room that they leave.

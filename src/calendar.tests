@@ -1,5 +1,4 @@
 import tasks
-import ./catalog { Priority }
 import ./helpers { day, recorded, tip }
 import ./schedule { Slot }
 
@@ -218,10 +217,28 @@ test "where the search meets its limit, the most important tips still get the we
   })
 
   made = calendar(tips)
-  expect not made.is_search_complete
-  counts = Priority.all.map(priority => {
-    made.plan.weeks.count((id, _) => made.plan.requests[id].priority == priority)
-  })
+  expect not made.is_search_complete and tip_counts(made.plan) == [10, 2, 0]
+}
 
-  expect counts == [10, 2, 0]
+test "where the search meets its limit, low tips that lead to a high one aren't dropped" {
+  // These come in pairs that share a call, so each looks like a better use of a week.
+  crowd: List<(Name, Request)> = List.filled_by(40, n => ("tip {n}", tip("R{n / 2}", 0, 63)))
+  made = calendar(
+    crowd + [
+      ("soil", tip("SOIL", 0, 63, priority: :low)),
+      ("lime", tip("LIME", 0, 63, ["soil"], priority: :low)),
+      ("npk", tip("NPK", 70, 70, ["lime"], ["soil"], priority: :high)),
+    ]
+  )
+
+  expect not made.is_search_complete and tip_counts(made.plan) == [1, 16, 2]
+}
+
+test "where the search meets its limit, high tips that can wait don't crowd out low ones" {
+  high: List<(Name, Request)> =
+    List.filled_by(15, n => ("high {n}", tip("H{n}", 0, 280, priority: :high)))
+  low: List<(Name, Request)> =
+    List.filled_by(11, n => ("low {n}", tip("L{n}", 0, 63, priority: :low)))
+  made = calendar(high + low)
+  expect not made.is_search_complete and tip_counts(made.plan) == [15, 0, 10]
 }

@@ -319,8 +319,10 @@ fn season_with_long_windows(seed: u64) -> (Season, List<Int?>) {
 
 test "where there's room for every tip, a search that drops drafts still fits them all" {
   set_time_limit(120s)
+  has_priorities = each(false, true)
   for seed in 0..100 {
-    (season, known) = season_with_long_windows(u64(seed))
+    (plain, known) = season_with_long_windows(u64(seed))
+    season = if has_priorities { plain.with_priorities(u64(seed)) } else { plain }
     made = season.planned(1000)
     expect season.allows(known) and season.allows(season.weeks_in(made))
     expect not made.is_search_complete and made.omitted.is_empty()

@@ -14,13 +14,16 @@ pub const default_max_drafts = 1000
 // `is_complete` is false if drafts had to be dropped, so that a better answer may exist.
 pub data Proposal { calls: List<(Week, Recording)>, is_complete: Bool }
 
+// How to choose the drafts to keep when there are too many. Neither way is always the better one.
+pub type Guide = urgency | priority
+
 // A position in the plan's requests.
 type TipIndex = Size
 
 // `end` is the week after a tip's window. From `matters_until` on, the windows of the tips that
 // depend on it have closed too. It has to be played before `deadline` to leave them all a week.
-// `worth` is what it adds to a score.
-type Span { start: Week, end: Week, matters_until: Week, deadline: Int, worth: Int }
+// `worth` is what it adds to a score, and `stake` is the highest worth among it and those tips.
+type Span { start: Week, end: Week, matters_until: Week, deadline: Int, worth: Int, stake: Int }
 
 // A tip that can go in this week's call, in any draft that has the tips it waits for.
 type Due { tip: TipIndex, waits_for: List<TipIndex> }
@@ -40,7 +43,7 @@ type Draft { placed: List<TipIndex> = [], score: Score = Score {}, last_link: Si
 // none.
 type Move { score: Score, last_link: Size?, recording: Size? }
 
-pub fn propose(plan: Plan, max_drafts: Size) -> Proposal {
+pub fn propose(plan: Plan, max_drafts: Size, guide: Guide) -> Proposal {
   require max_drafts > 0
 
   spans = spans_of(plan)
@@ -51,7 +54,7 @@ pub fn propose(plan: Plan, max_drafts: Size) -> Proposal {
 
     var moves = best_moves(drafts, due, spans, week).into_list()
     if moves.size > max_drafts {
-      moves.sort_by(((placed, move)) => promise(placed, move.score, spans, week))
+      moves.sort_by(((placed, move)) => promise(placed, move.score, spans, week, guide))
       moves.truncate(max_drafts)
       is_complete = false
     }
@@ -87,7 +90,8 @@ fn spans_of(plan: Plan) -> List<Span> {
   var spans = plan.requests.map((_, tip) => {
     end = plan.schedule.weeks_before(tip.closes + 1)
     start = plan.schedule.weeks_before(tip.opens)
-    Span { start, end, matters_until: end, deadline: end, worth: worths[tip.priority] }
+    worth = worths[tip.priority]
+    Span { start, end, matters_until: end, deadline: end, worth, stake: worth }
   })
 
   // A tip has more prerequisites than any that it depends on, so this goes from last to first.
@@ -97,6 +101,7 @@ fn spans_of(plan: Plan) -> List<Span> {
       earlier = plan.requests.position(id) else continue
       spans[earlier].matters_until = max(spans[earlier].matters_until, spans[at].end)
       spans[earlier].deadline = min(spans[earlier].deadline, spans[at].deadline - 1)
+      spans[earlier].stake = max(spans[earlier].stake, spans[at].stake)
     }
   }
 
@@ -197,12 +202,28 @@ fn offer(edit moves: Map<List<TipIndex>, Move>, placed: [TipIndex], move: Move) 
   if move.score.rank() < best.score.rank() { best = move }
 }
 
-// Guesses which drafts will end best, lowest first: those that have let the fewest windows close
-// unused, then those with the most tips, and then those that took the most urgent ones.
-fn promise(placed: [TipIndex], score: Score, spans: [Span], week: Week) -> (Int, Int, Int) {
-  still_open = placed.count(tip => spans[tip].end > week + 1)
+// Guesses which drafts will end best, lowest first. Ties go to those that took the most urgent
+// tips.
+fn promise(
+  placed: [TipIndex],
+  score: Score,
+  spans: [Span],
+  week: Week,
+  guide: Guide,
+) -> (Int, Int, Int) {
   weeks_to_spare = placed.sum(tip => max(0, spans[tip].deadline - (week + 1)))
-  (still_open - score.tips, -score.tips, weeks_to_spare)
+  match guide {
+    // Those that have let the fewest windows close unused, and then those with the most tips.
+    :urgency => {
+      still_open = placed.count(tip => spans[tip].end > week + 1)
+      (still_open - score.tips, -score.tips, weeks_to_spare)
+    }
+    // Those with the most worth, counting what their tips may yet make possible.
+    :priority => {
+      to_come = placed.sum(tip => spans[tip].stake - spans[tip].worth)
+      (-(score.worth + to_come), 0, weeks_to_spare)
+    }
+  }
 }
 
 fn calls_of(draft: Draft, links: [Link]) -> List<(Week, Recording)> {
