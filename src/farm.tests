@@ -16,6 +16,8 @@ pub type Farm {
   planted: List<Int?>,  // for each crop, in days from the first call
   listed: List<Int>,    // the tips, in the file's order
   is_new: Bool,
+  // what TIPS says, for the tips that the farmer has a priority for
+  replaced: Map<Int, Text> = Map(),
 }
 
 pub fn Farm.random(seed: u64, limits: Limits) -> Farm {
@@ -36,6 +38,22 @@ pub fn Farm.random(seed: u64, limits: Limits) -> Farm {
   Farm { season, first_call, crop_of, planted, listed, is_new }
 }
 
+pub fn Farm.with_priorities(take self, seed: u64) -> Farm {
+  var rng = random.new(seed + 1)
+  @season = @season.with_priorities(seed)
+  for at in @listed {
+    if rng.below(3) == 0 { @replaced[at] = ["high", "normal", "low"][rng.below(3)] }
+  }
+
+  self
+}
+
+// A normal priority isn't written.
+fn Farm.stated_priority(self, tip: Int) -> Text? {
+  priority = @season.tips[tip].priority
+  if priority is :normal { none } else { "{priority.name}" }
+}
+
 fn Farm.date_of(self, day: Int) -> Date {
   @first_call.plus_days(day) else panic("that's in the calendar")
 }
@@ -46,7 +64,14 @@ fn Farm.name(self, tip: Int) -> Text { "{crops[@crop_of[tip]]}-{tip}" }
 
 fn Farm.names(self, tips: [Int]) -> List<Text> { tips.map(tip => @name(tip)) }
 
-data Entry is Json { crop: Text, recording: Text, from_day: Int, to_day: Int, after: List<Text> }
+data Entry is Json {
+  crop: Text,
+  recording: Text,
+  from_day: Int,
+  to_day: Int,
+  after: List<Text>,
+  priority: Text?,
+}
 
 pub fn Farm.tips_file(self) -> Text {
   var entries = Map<Text, Entry>()
@@ -59,6 +84,7 @@ pub fn Farm.tips_file(self) -> Text {
       from_day: tip.opens - planted,
       to_day: tip.closes - planted,
       after: @names(tip.after),
+      priority: @replaced.get(at) else @stated_priority(at),
     }
   }
 
@@ -77,7 +103,9 @@ pub fn Farm.farmers_file(self) -> Text {
     "\"schedule\": \"{@string(List.filled_by(@season.slots.size, week => @recorded_slot(week)))}\""
   }
 
-  "\{\"ada\": \{\"plantings\": {json.encode(plantings)}, {calls}}}"
+  own = Map.of(@replaced.keys(), at => (@name(at), "{@season.tips[at].priority.name}"))
+  priorities = if own.is_empty() { "" } else { ", \"priorities\": {json.encode(own)}" }
+  "\{\"ada\": \{\"plantings\": {json.encode(plantings)}, {calls}{priorities}}}"
 }
 
 fn Farm.recorded_slot(self, week: Int) -> Text {
@@ -123,7 +151,7 @@ fn Farm.new_slots(self, weeks: [Int?]) -> List<Text> {
 }
 
 data Call is Json { date: Date, recording: Text, status: Text, tips: List<Text> }
-data Omission is Json { tip: Text, useful_from: Date, useful_to: Date, why: Text }
+data Omission is Json { tip: Text, useful_from: Date, useful_to: Date, why: Text, priority: Text? }
 
 fn Farm.calls(self, weeks: [Int?]) -> List<Call> {
   var calls = List<Call>()
@@ -160,6 +188,7 @@ fn Farm.omissions(self, weeks: [Int?]) -> List<Omission> {
       useful_from: @date_of(tip.opens),
       useful_to: @date_of(tip.closes),
       why,
+      priority: @stated_priority(at),
     }
   })
 }
@@ -190,10 +219,24 @@ fn Farm.reason(self, tip: model.Tip, weeks: [Int?]) -> Text {
   for week in usable {
     if not @season.is_in_order(tip, week, weeks) { continue }
     recording = @recording_in(week, weeks) else panic("the best plan would use a free week")
-    taken.push("{@date_of(7 * week)} by {recording}")
+    taken.push("{@date_of(7 * week)} by {recording}{@excuse(week, tip, weeks)}")
   }
 
   "Every call that it could use is taken: {taken.join(", ")}."
+}
+
+// What follows a call that the tip could have used.
+fn Farm.excuse(self, week: Int, tip: model.Tip, weeks: [Int?]) -> Text {
+  if @season.has_match_for(tip, week, weeks) { return "" }
+  for played in @season.all_weeks() {
+    for later in @listed {
+      if weeks[later] == played and @season.defends(later, week, tip, weeks) {
+        return " (needed for {@name(later)})"
+      }
+    }
+  }
+
+  panic("the best plan would give the week to the more important tip")
 }
 
 pub fn Farm.json_for(self, weeks: [Int?]) -> Text {
@@ -217,7 +260,8 @@ pub fn Farm.text_for(self, weeks: [Int?]) -> Text {
   }
 
   for omitted in @omissions(weeks) {
-    text += "  Left out: {omitted.tip}, useful {omitted.useful_from} to {omitted.useful_to}.\n"
+    note = if omitted.priority is some(priority) { " ({priority} priority)" } else { "" }
+    text += "  Left out: {omitted.tip}{note}, useful {omitted.useful_from} to {omitted.useful_to}.\n"
     text += "    {omitted.why}\n"
   }
 

@@ -190,10 +190,12 @@ fn output_for(farm: Farm, options: List<Text>) -> Text {
 
 test "from the files to the last word printed, a random farm gets what the model says" {
   set_time_limit(120s)
-  limits = each(model.small, model.large)
+  limits = each(model.small, model.large, model.crowded)
+  has_priorities = each(false, true)
   var everything = ""
   for seed in 0..1000 {
-    farm = Farm.random(u64(seed), limits)
+    var farm = Farm.random(u64(seed), limits)
+    if has_priorities { farm = farm.with_priorities(u64(seed)) }
     line = output_for(farm, ["--json"])
 
     // Several plans may be best, so the model judges the program's and then works out the rest.
@@ -211,6 +213,11 @@ test "from the files to the last word printed, a random farm gets what the model
     "is taken", "did hear", " made ", " missed ", "-02-29",
   ] {
     expect everything.count(words) >= 10
+  }
+
+  if has_priorities {
+    expect everything.count("(high priority)") >= 10 and everything.count("(low priority)") >= 10
+    if limits == model.crowded { expect everything.count("(needed for") >= 10 }
   }
 }
 

@@ -15,6 +15,7 @@ pub data Limits { tips: Int, weeks: Int, recordings: Int, days: Int }
 
 pub const small = Limits { tips: 5, weeks: 5, recordings: 3, days: 28 }
 pub const large = Limits { tips: 14, weeks: 12, recordings: 7, days: 42 }
+pub const crowded = Limits { tips: 14, weeks: 6, recordings: 7, days: 18 }
 
 // Days count from the first call, and tips are named by their positions.
 pub data Tip {

@@ -135,7 +135,7 @@ pub spec fn shows_omissions(omissions: [Omission], plan: Plan) -> Bool {
 
 fn omission(id: Name, reason: Reason, plan: Plan) -> Omission {
   tip = plan.requests[id]
-  var why = explain(reason, plan)
+  var why = explain(reason, tip.priority, plan)
   if plan.first_heard(tip.recording) is some(week) {
     why += " The farmer did hear {tip.recording} on {plan.schedule.date(week)}."
   }
@@ -149,13 +149,15 @@ fn omission(id: Name, reason: Reason, plan: Plan) -> Omission {
   }
 }
 
-fn explain(reason: Reason, plan: Plan) -> Text {
+fn explain(reason: Reason, priority: Priority, plan: Plan) -> Text {
   match reason {
     :no_call_day => "None of the farmer's weekly calls falls in its window."
     :too_late => "It's too late for every call in its window."
     :needs(id) => "It has to come after {id}, which {whereabouts(id, plan)}."
-    :crowded(weeks) =>
-      "Every call that it could use is taken: {weeks.map(week => taken(week, plan)).join(", ")}."
+    :crowded(weeks) => {
+      calls = weeks.map(week => taken(week, priority, plan))
+      "Every call that it could use is taken: {calls.join(", ")}."
+    }
   }
 }
 
@@ -168,9 +170,15 @@ fn whereabouts(id: Name, plan: Plan) -> Text {
   }
 }
 
-fn taken(week: Week, plan: Plan) -> Text {
+// Says what has that week's call, and why, if it's less important than the left-out tip.
+fn taken(week: Week, priority: Priority, plan: Plan) -> Text {
   :planned(recording) = plan.schedule.slot(week) else panic("a free week would have been filled")
-  "{plan.schedule.date(week)} by {recording}"
+  call = "{plan.schedule.date(week)} by {recording}"
+  if plan.carries(week, priority) { return call }
+
+  first = plan.tips_needing(week, priority).min_by(id => plan.weeks[id])
+    else panic("a call that nothing as important needs would have been taken over")
+  "{call} (needed for {first})"
 }
 
 pub fn Report.for_people(self, farmer: Name) -> Text {

@@ -52,6 +52,25 @@ test "each reason is put in words" {
   ]
 }
 
+test "a call of less important tips is put down to the first as important one that needs it" {
+  shown = report([
+    ("last", tip("LAST", 21, 21, ["soil"], priority: :high)),
+    ("soil", tip("SOIL", 0, 0, priority: :low)),
+    ("lime", tip("LIME", 7, 7, ["soil"], priority: :low)),
+    ("unscheduled", tip("NONE", 8, 13, ["soil"], priority: :high)),
+    ("z listed first", tip("NPK", 14, 14, ["lime"], ["soil"])),
+    ("a listed second", tip("NPK", 14, 14, ["lime"], ["soil"], priority: :high)),
+    ("stems", tip("STEMS", 0, 14)),
+    ("land", tip("LAND", 0, 0, priority: :low)),
+  ])
+
+  expect shown.omitted[1..].map(omitted => omitted.why) == [
+    "Every call that it could use is taken: 2027-04-05 by SOIL (needed for z listed first), "
+      + "2027-04-12 by LIME (needed for z listed first), 2027-04-19 by NPK.",
+    "Every call that it could use is taken: 2027-04-05 by SOIL.",
+  ]
+}
+
 test "the report says if a better plan may have been missed" {
   requests: Map<Name, Request> =
     Map.of_pairs([("a", tip("A", 0, 7)), ("b", tip("B", 0, 7)), ("c", tip("C", 0, 7))])
