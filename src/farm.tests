@@ -250,6 +250,21 @@ pub fn Farm.json_for(self, weeks: [Int?]) -> Text {
     + "\n"
 }
 
+// What --follow-up prints, a day at a time.
+pub fn Farm.follow_up_for(self, weeks: [Int?]) -> Text {
+  var text = ""
+  for day in @season.today..7 * @season.week_count {
+    for at in @listed {
+      tip = @season.tips[at]
+      if tip.closes == day and tip.is_planted and tip.priority is :high and weeks[at] is none {
+        text += "ada: {@name(at)}, useful {@date_of(tip.opens)} to {@date_of(day)}.\n"
+      }
+    }
+  }
+
+  text
+}
+
 pub fn Farm.text_for(self, weeks: [Int?]) -> Text {
   var text = "ada: {@string(@new_slots(weeks))}\n"
   calls = @calls(weeks)

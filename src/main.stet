@@ -1,4 +1,4 @@
-// crop-calendar TIPS FARMERS [--today DATE] [--json]
+// crop-calendar TIPS FARMERS [--today DATE] [--json] [--follow-up]
 //
 // Prints a new schedule string for each farmer, and explains the advice that's left out of it.
 import cli
@@ -8,13 +8,15 @@ import system
 import time { Date }
 import ./catalog { BadTips, Catalog, Name }
 import ./farmers { Farmer }
+import ./follow_up { Visit }
 
 // Fits advice for several crops into each farmer's weekly calls.
 data Options {
   tips: cli.File,     // a JSON file of tips, with their windows and order
   farmers: cli.File,  // a JSON file of farmers, with their planting dates and schedules
   today: Date?,       // calls before this day are left alone (default: today in Nigeria)
-  json: Bool,         // print a line of JSON for each farmer
+  json: Bool,         // print a line of JSON for each farmer, or for each tip with --follow-up
+  follow_up: Bool,    // print only the high tips that are left out and whose windows haven't ended
 }
 
 Options is cli.Cli {
@@ -52,13 +54,22 @@ fn run(options: Options) -> u8 {
 
   var exit_code: u8 = 0
   io.with_stdout(print => {
+    var visits = List<Visit>()
     for name, farmer in everyone {
       report = farmer.advise(tips, today) catch refusal {
         exit_code = report_error(1, "{name}: {refusal.why}")
         continue
       }
 
-      print(if options.json { report.for_programs(name) } else { report.for_people(name) })
+      if options.follow_up {
+        visits.append(follow_up.visits_for(name, report, today))
+      } else {
+        print(if options.json { report.for_programs(name) } else { report.for_people(name) })
+      }
+    }
+
+    for visit in follow_up.soonest_first(visits) {
+      print(if options.json { visit.for_programs() } else { visit.for_people() })
     }
   }) catch e {
     fail Failure.lost_output("the output is incomplete: {e.text()}")

@@ -178,6 +178,29 @@ test "today is Nigeria's, an hour ahead of UTC" {
   expect run_with(amina, []) == 0 and Stdout.out.starts_with("amina: CS1;2027-04-05;{calls}\n")
 }
 
+test "a long follow-up list is sorted by last day, then as in FARMERS, and then as in TIPS" {
+  // Neither file is in the order of its names, and every tip is too narrow for a call.
+  tip = `{"crop": "maize", "recording": "A", "from_day": 0, "to_day": 0, "priority": "high"}`
+  entries = List.filled_by(60, n => {
+    planted = "2027-04-0{8 - n % 3}"
+    "\"{99 - n}\": \{\"plantings\": \{\"maize\": \"{planted}\"}, \"first_call\": \"2027-04-05\"}"
+  })
+
+  var expected = ""
+  for day in 7..=8 {
+    for n in 0..60 {
+      if 8 - n % 3 != day { continue }
+      for id in ["z", "a"] {
+        expected += "{99 - n}: {id}, useful 2027-04-0{day} to 2027-04-0{day}.\n"
+      }
+    }
+  }
+
+  options: List<Text> = ["--follow-up", "--today", "2027-04-07"]
+  expect run_with(entries.join(", "), options, "\{\"z\": {tip}, \"a\": {tip}}") == 0
+  expect Stdout.out == expected
+}
+
 // Returns what main prints for the farm's files.
 fn output_for(farm: Farm, options: List<Text>) -> Text {
   Fs.files["tips"] = farm.tips_file().into_bytes()
@@ -192,7 +215,7 @@ test "from the files to the last word printed, a random farm gets what the model
   set_time_limit(120s)
   limits = each(model.small, model.large, model.crowded)
   has_priorities = each(false, true)
-  var everything = ""
+  var everything = "", visit_count = 0
   for seed in 0..1000 {
     var farm = Farm.random(u64(seed), limits)
     if has_priorities { farm = farm.with_priorities(u64(seed)) }
@@ -205,6 +228,9 @@ test "from the files to the last word printed, a random farm gets what the model
     text = output_for(farm, [])
     expect text == farm.text_for(weeks)
     everything += text
+    visits = output_for(farm, ["--follow-up"])
+    expect visits == farm.follow_up_for(weeks)
+    visit_count += visits.count("\n")
   }
 
   // The farms have to reach each thing that a report can say.
@@ -216,6 +242,7 @@ test "from the files to the last word printed, a random farm gets what the model
   }
 
   if has_priorities {
+    expect visit_count >= 100
     expect everything.count("(high priority)") >= 10 and everything.count("(low priority)") >= 10
     if limits == model.crowded { expect everything.count("(needed for") >= 10 }
   }
