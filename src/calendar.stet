@@ -68,14 +68,17 @@ pub fn Calendar.new(
     }
   }
 
-  var past = Plan.new(requests, recorded, today)
-  past.fill(past.first_open)  // Calls that were made count for the tips that they carried.
-  proposal = search.propose(past, max_drafts, :urgency)
-  var plan = settled(past, proposal.calls)
+  var plan = Plan.new(requests, recorded, today)
+  plan.fill(plan.first_open)  // Calls that were made count for the tips that they carried.
+  proposal = search.propose(plan, max_drafts, :urgency)
+  settle(edit plan, proposal.calls)
 
   // Going by urgency fits the most tips, but may drop one that a more important tip depends on.
   if not proposal.is_complete and plan.weeks.size < requests.size and priorities_differ(requests) {
-    other = settled(past, search.propose(past, max_drafts, :priority).calls)
+    var other = copy plan
+    other.keep_only_past()
+    second = search.propose(other, max_drafts, :priority)
+    settle(edit other, second.calls)
     if tip_counts(other) > tip_counts(plan) { plan = other }
   }
 
@@ -92,24 +95,22 @@ fn tip_counts(plan: Plan) -> List<Int> {
   Priority.all.map(priority => plan.weeks.count((id, _) => plan.requests[id].priority == priority))
 }
 
-// Makes a plan from a search's calls. One that dropped drafts may have kept the wrong tips, so
+// Gives the plan a search's calls. One that dropped drafts may have kept the wrong tips, so
 // more important ones then take over calls.
-fn settled(past: Plan, calls: [(Week, Recording)]) -> Plan {
-  var plan = with_calls(past, calls)
+fn settle(edit plan: Plan, calls: [(Week, Recording)]) {
+  set_calls(edit plan, calls)
 
   // Each round gains a tip and loses only less important ones, so this ends.
   while better_call(plan) is some((week, recording)) {
-    plan = with_calls(past, calls_with(plan, week, recording))
+    set_calls(edit plan, calls_with(plan, week, recording))
   }
-
-  plan
 }
 
-// Plays the calls, which are in order, and then uses any room that they leave.
-fn with_calls(take plan: Plan, calls: [(Week, Recording)]) -> Plan {
+// Replaces the calls to come with these, which are in order, and uses any room that they leave.
+fn set_calls(edit plan: Plan, calls: [(Week, Recording)]) {
+  plan.keep_only_past()
   for (week, recording) in calls { plan.play(recording, week) }
   plan.fill(plan.end())
-  plan
 }
 
 // Finds a call that a left-out tip should take over from less important ones.

@@ -246,12 +246,24 @@ pub fn Plan.play(edit self, recording: Recording, week: Week) {
   }
 }
 
-// Returns the week after the last one that any tip could use.
+// Drops every call that's still to come.
+pub fn Plan.keep_only_past(edit self) {
+  claim identical(self, Plan { ..old self, schedule: @schedule, weeks: @weeks })
+
+  first_open = @first_open
+  @weeks.retain((_, week) => week < first_open)
+  @schedule.slots.truncate(first_open)
+}
+
+// Returns the week after the last one that any tip which has no week yet could use.
 pub fn Plan.end(self) -> Week {
-  claim every _, tip in @requests { tip.closes < @schedule.day(result) }
+  claim every id, tip in @requests { @weeks.has(id) or tip.closes < @schedule.day(result) }
 
   var end: Week = 0
-  for _, tip in @requests { end = max(end, @schedule.weeks_before(tip.closes + 1)) }
+  for id, tip in @requests {
+    if not @weeks.has(id) { end = max(end, @schedule.weeks_before(tip.closes + 1)) }
+  }
+
   end
 }
 
