@@ -86,6 +86,18 @@ pub fn Calendar.new(
   Calendar { plan, omitted, is_search_complete: proposal.is_complete }
 }
 
+spec fn has_same_start(plan: Plan, other: Plan) -> Bool {
+  identical(plan.requests, other.requests)
+    and plan.recorded == other.recorded
+    and plan.first_open == other.first_open
+}
+
+spec fn is_full(plan: Plan) -> Bool {
+  every id, _ in plan.requests {
+    every week: Week { not plan.can_place(id, week) }
+  }
+}
+
 fn priorities_differ(requests: Map<Name, Request>) -> Bool {
   Set.of(requests.map((_, tip) => tip.priority)).size > 1
 }
@@ -98,16 +110,36 @@ fn tip_counts(plan: Plan) -> List<Int> {
 // Gives the plan a search's calls. One that dropped drafts may have kept the wrong tips, so
 // more important ones then take over calls.
 fn settle(edit plan: Plan, calls: [(Week, Recording)]) {
+  claim has_same_start(plan, old plan)
+  claim is_full(plan)
+  claim every id, tip in plan.requests {
+    every week: Week { plan.weeks.has(id) or not plan.can_displace(tip, week) }
+  }
+
   set_calls(edit plan, calls)
 
   // Each round gains a tip and loses only less important ones, so this ends.
   while better_call(plan) is some((week, recording)) {
+    invariant has_same_start(plan, old plan) and is_full(plan)
+
     set_calls(edit plan, calls_with(plan, week, recording))
+  }
+
+  // A week after the last call is free, so a tip that could use it would have been given it.
+  prove every id, tip in plan.requests {
+    every week: Week {
+      week < plan.schedule.slots.size or plan.weeks.has(id) or not plan.can_displace(tip, week)
+    }
+  } by {
+    prove not plan.can_place(id, week)
   }
 }
 
 // Replaces the calls to come with these, which are in order, and uses any room that they leave.
 fn set_calls(edit plan: Plan, calls: [(Week, Recording)]) {
+  claim has_same_start(plan, old plan)
+  claim is_full(plan)
+
   plan.keep_only_past()
   for (week, recording) in calls { plan.play(recording, week) }
   plan.fill(plan.end())
@@ -115,6 +147,14 @@ fn set_calls(edit plan: Plan, calls: [(Week, Recording)]) {
 
 // Finds a call that a left-out tip should take over from less important ones.
 fn better_call(plan: Plan) -> (Week, Recording)? {
+  claim if result is none {
+    every id, tip in plan.requests {
+      every week in 0..plan.schedule.slots.size {
+        plan.weeks.has(id) or not plan.can_displace(tip, week)
+      }
+    }
+  }
+
   for id, tip in plan.requests {
     if plan.weeks.has(id) { continue }
     for week, _ in plan.schedule.slots {

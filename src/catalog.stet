@@ -167,6 +167,7 @@ pub fn Catalog.requests(
   priorities: Map<Text, Priority>,
 ) -> Map<Name, Request> {
   claim if succeeds { @are_requests(result, plantings) }
+  claim if succeeds { @have_priorities(result, priorities) }
   claim if fails { rules.has_bad_planting(plantings, self) }
 
   for crop, _ in plantings {
@@ -180,6 +181,7 @@ pub fn Catalog.requests(
     }
 
     invariant every done, request in requests { @is_request(done, request, plantings) }
+    invariant @have_priorities(requests, priorities)
 
     planted = plantings.get(tip.crop) else continue
     priority = priorities.get(id) else tip.priority
@@ -200,6 +202,14 @@ pub spec fn Catalog.are_requests(
   (every id, tip in @tips {
     if plantings.has(tip.crop) { requests.has(id) }
   }) and every id, request in requests { @is_request(id, request, plantings) }
+}
+
+pub spec fn Catalog.have_priorities(
+  self,
+  requests: Map<Name, Request>,
+  priorities: Map<Text, Priority>,
+) -> Bool {
+  every id, request in requests { rules.priority_of(id, self, priorities) == request.priority }
 }
 
 spec fn Catalog.is_request(self, id: Name, request: Request, plantings: Map<Name, Date>) -> Bool {

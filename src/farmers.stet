@@ -134,6 +134,32 @@ pub fn Farmer.advise(self, tips: Catalog, today: Date) -> Report {
     }
   }
 
+  // A left-out tip is shown with the priority that it has for this farmer.
+  claim if succeeds {
+    every omitted in result.omitted {
+      rules.priority_of(omitted.tip, tips, @priorities) == omitted.priority
+    }
+  }
+
+  // No tip is left out for less important advice.
+  claim if succeeds {
+    any OldReader.parse(text) returned now {
+      text == result.schedule
+        and rules.respects_priority(result, now, tips, @plantings, @priorities, today)
+    }
+  }
+
+  // A farmer never ends up with no high advice at all, while a high tip that depends on nothing
+  // has a call to come in its window.
+  claim if succeeds {
+    any OldReader.parse(text) returned now {
+      text == result.schedule
+        and if rules.passes_over_high_tip(result, now, tips, today) {
+          rules.has_high_advice(result.calls, tips, @priorities)
+        }
+    }
+  }
+
   // A tip's call plays its recording, and wasn't missed.
   claim if succeeds {
     every call in result.calls {
@@ -216,11 +242,13 @@ pub fn Farmer.advise(self, tips: Catalog, today: Date) -> Report {
     }
   }
 
+  proof shown_as_written(calendar.plan, shown.calls, today)
   proof shown_as_requested(calendar.plan, shown.calls, tips, @plantings)
   proof shown_in_order(calendar.plan, shown.calls, tips, @plantings, today)
   proof none_is_skipped(calendar.plan, shown.calls, tips, @plantings, today)
   proof shown_after_prerequisites(calendar.plan, shown.calls, tips, @plantings)
   proof no_room_is_shown(calendar, shown.calls, tips, @plantings, today)
+  proof calls_are_well_used(calendar, shown, tips, @plantings, @priorities, today)
   shown
 }
 

@@ -206,6 +206,13 @@ pub fn Plan.carries(self, week: Week, priority: Priority) -> Bool {
 // Returns the scheduled tips of at least that priority that depend on one in that week's call, in
 // the order of the requests.
 pub fn Plan.tips_needing(self, week: Week, priority: Priority) -> List<Name> {
+  claim every id in result {
+    @weeks.has(id)
+      and @requests.get(id) is some(tip)
+      and tip.priority.rank >= priority.rank
+      and any earlier in tip.prerequisites { @weeks.get(earlier) == week }
+  }
+
   @requests.keys().filter(id => {
     tip = @requests[id]
     tip.priority.rank >= priority.rank
@@ -270,6 +277,7 @@ pub fn Plan.end(self) -> Week {
 // Gives each tip that has no week yet the first one before `end` that it can use.
 pub fn Plan.fill(edit self, end: Week) {
   claim identical(self, Plan { ..old self, schedule: @schedule, weeks: @weeks })
+  claim every id, _ in old @weeks { @weeks.has(id) }
   claim every id, _ in @requests {
     every week in 0..end { not @can_place(id, week) }
   }

@@ -123,13 +123,14 @@ fn calls_in(plan: Plan) -> List<Call> {
   calls
 }
 
-// Each is a requested tip that the plan has no week for, with its window.
+// Each is a requested tip that the plan has no week for, with its window and priority.
 pub spec fn shows_omissions(omissions: [Omission], plan: Plan) -> Bool {
   every omitted in omissions {
     not plan.weeks.has(omitted.tip)
       and plan.requests.get(omitted.tip) is some(tip)
       and omitted.useful_from.day_number() == tip.opens
       and omitted.useful_to.day_number() == tip.closes
+      and omitted.priority == tip.priority
   }
 }
 

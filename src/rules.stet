@@ -166,11 +166,10 @@ pub spec fn is_over_before(
 
 // That week's call played the recording, or is still to come and has no other.
 spec fn is_free_for(recording: Recording, schedule: Schedule, week: Week, today: Date) -> Bool {
-  is_to_come = day_of_slot(schedule, week) >= today.day_number()
   match slot_in(schedule, week) {
     :made(played) => played == recording
-    :planned(playing) => playing == recording and is_to_come
-    :empty => is_to_come
+    :planned(playing) => playing == recording and is_to_come(schedule, week, today)
+    :empty => is_to_come(schedule, week, today)
   }
 }
 
@@ -184,11 +183,25 @@ pub spec fn could_carry(
   plantings: Map<Name, Date>,
   today: Date,
 ) -> Bool {
+  tips.tips.get(id) is some(tip)
+    and is_free_for(tip.recording, schedule, week, today)
+    and could_use(schedule, week, id, calls, tips, plantings, today)
+}
+
+// Says whether the tip's window and its order would let it go in that week.
+pub spec fn could_use(
+  schedule: Schedule,
+  week: Week,
+  id: Name,
+  calls: [Call],
+  tips: Catalog,
+  plantings: Map<Name, Date>,
+  today: Date,
+) -> Bool {
   day = day_of_slot(schedule, week)
   tips.tips.get(id) is some(tip)
     and plantings.get(tip.crop) is some(planted)
     and tip.from_day <= day - planted.day_number() <= tip.to_day
-    and is_free_for(tip.recording, schedule, week, today)
     and every earlier in tip.after {
       is_covered_before(earlier, day, schedule, calls, tips, plantings, today)
     }
@@ -197,6 +210,86 @@ pub spec fn could_carry(
         is_over_before(earlier, day, schedule, calls, tips, plantings, today)
       }
     }
+}
+
+pub spec fn is_to_come(schedule: Schedule, week: Week, today: Date) -> Bool {
+  day_of_slot(schedule, week) >= today.day_number() and slot_in(schedule, week) is not :made(_)
+}
+
+// The farmer's own priority for the tip, or else the one in TIPS.
+pub spec fn priority_of(id: Name, tips: Catalog, priorities: Map<Text, Priority>) -> Priority? {
+  tip = try tips.tips.get(id)
+  if priorities.has(id) { priorities[id] } else { tip.priority }
+}
+
+pub spec fn is_at_least(own: Priority?, least: Priority) -> Bool {
+  own == least or own == :high or (own == :normal and least is :low)
+}
+
+// That day's call carries a tip of at least that priority, or one that's needed by a scheduled tip
+// of at least that priority.
+pub spec fn is_used_for(
+  least: Priority,
+  day: Int,
+  calls: [Call],
+  tips: Catalog,
+  priorities: Map<Text, Priority>,
+) -> Bool {
+  any call in calls {
+    call.date.day_number() == day and any id in call.tips {
+      is_at_least(priority_of(id, tips, priorities), least) or any other in calls {
+        any later in other.tips {
+          is_at_least(priority_of(later, tips, priorities), least)
+            and tips.prerequisites.get(later) is some(list)
+            and list.has(id)
+        }
+      }
+    }
+  }
+}
+
+// Each call to come that a left-out tip could use is used for advice that matters as much.
+pub spec fn respects_priority(
+  report: Report,
+  schedule: Schedule,
+  tips: Catalog,
+  plantings: Map<Name, Date>,
+  priorities: Map<Text, Priority>,
+  today: Date,
+) -> Bool {
+  every omitted in report.omitted {
+    every week: Week {
+      if is_to_come(schedule, week, today)
+          and could_use(schedule, week, omitted.tip, report.calls, tips, plantings, today) {
+        is_used_for(omitted.priority, day_of_slot(schedule, week), report.calls, tips, priorities)
+      }
+    }
+  }
+}
+
+// A high tip is left out, though it depends on nothing and its window has a call to come.
+pub spec fn passes_over_high_tip(
+  report: Report,
+  schedule: Schedule,
+  tips: Catalog,
+  today: Date,
+) -> Bool {
+  any omitted in report.omitted {
+    omitted.priority is :high
+      and tips.tips.get(omitted.tip) is some(tip)
+      and tip.after.is_empty()
+      and any week: Week {
+        day = day_of_slot(schedule, week)
+        is_to_come(schedule, week, today)
+          and omitted.useful_from.day_number() <= day <= omitted.useful_to.day_number()
+      }
+  }
+}
+
+pub spec fn has_high_advice(calls: [Call], tips: Catalog, priorities: Map<Text, Priority>) -> Bool {
+  any call in calls {
+    any id in call.tips { priority_of(id, tips, priorities) == :high }
+  }
 }
 
 pub spec fn shows_no_tip_twice(report: Report) -> Bool {

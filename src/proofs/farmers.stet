@@ -23,6 +23,11 @@ proof fn shown_where_placed(plan: Plan, calls: [Call], id: Name) {
   }
 }
 
+proof fn shown_as_written(plan: Plan, calls: [Call], today: Date) {
+  require report.shows_calls(calls, plan) and is_open_from(plan, today)
+  claim rules.are_calls_of(calls, plan.schedule, today)
+}
+
 proof fn shown_as_requested(plan: Plan, calls: [Call], tips: Catalog, plantings: Map<Name, Date>) {
   require is_shown(plan, calls, tips, plantings)
   claim every call in calls {
@@ -246,35 +251,163 @@ proof fn no_room_is_shown(
       not rules.could_carry(plan.schedule, week, id, calls, tips, plantings, today)
     }
   } by {
-    prove every earlier in plan.requests[id].after {
-      plan.is_done_before(earlier, week) == rules.is_covered_before(
-        earlier,
-        plan.schedule.day(week),
-        plan.schedule,
-        calls,
-        tips,
-        plantings,
-        today,
-      )
-    } by {
-      done_is_covered(plan, calls, tips, plantings, today, earlier, week)
-    }
-
-    prove every earlier in plan.requests[id].prerequisites {
-      plan.is_pending(earlier, week) != rules.is_over_before(
-        earlier,
-        plan.schedule.day(week),
-        plan.schedule,
-        calls,
-        tips,
-        plantings,
-        today,
-      )
-    } by {
-      shown_where_placed(plan, calls, earlier)
-      same_calls_left(plan, tips, plantings, today, earlier, week)
-    }
-
+    usable_is_not_awaited(plan, calls, tips, plantings, today, id, week)
     prove not plan.can_place(id, week)
+  }
+}
+
+proof fn pending_is_not_over(
+  plan: Plan,
+  calls: [Call],
+  tips: Catalog,
+  plantings: Map<Name, Date>,
+  today: Date,
+  id: Name,
+  week: Week,
+) {
+  spec day = plan.schedule.day(week)
+
+  require is_shown(plan, calls, tips, plantings) and is_open_from(plan, today)
+
+  claim plan.is_pending(id, week)
+    != rules.is_over_before(id, day, plan.schedule, calls, tips, plantings, today)
+
+  shown_where_placed(plan, calls, id)
+  same_calls_left(plan, tips, plantings, today, id, week)
+  if plan.weeks.get(id) is some(placed) and placed >= week {
+    prove could_follow(plan.requests[id], placed, plan.recorded, plan.first_open)
+    prove could_follow(plan.requests[id], week, plan.recorded, plan.first_open)
+  }
+}
+
+// A week that the rules let a tip use is one that the planner does.
+proof fn usable_is_not_awaited(
+  plan: Plan,
+  calls: [Call],
+  tips: Catalog,
+  plantings: Map<Name, Date>,
+  today: Date,
+  id: Name,
+  week: Week,
+) {
+  require is_shown(plan, calls, tips, plantings) and is_open_from(plan, today)
+  require plan.requests.has(id)
+  claim if rules.could_use(plan.schedule, week, id, calls, tips, plantings, today) {
+    tip = plan.requests[id]
+    tip.opens <= plan.schedule.day(week) <= tip.closes
+      and (every earlier in tip.after { plan.is_done_before(earlier, week) })
+      and every earlier in tip.prerequisites { not plan.is_pending(earlier, week) }
+  }
+
+  prove every earlier in plan.requests[id].after {
+    plan.is_done_before(earlier, week) == rules.is_covered_before(
+      earlier,
+      plan.schedule.day(week),
+      plan.schedule,
+      calls,
+      tips,
+      plantings,
+      today,
+    )
+  } by {
+    done_is_covered(plan, calls, tips, plantings, today, earlier, week)
+  }
+
+  prove every earlier in plan.requests[id].prerequisites {
+    plan.is_pending(earlier, week) != rules.is_over_before(
+      earlier,
+      plan.schedule.day(week),
+      plan.schedule,
+      calls,
+      tips,
+      plantings,
+      today,
+    )
+  } by {
+    pending_is_not_over(plan, calls, tips, plantings, today, earlier, week)
+  }
+}
+
+// The planner keeps a call from a more important tip only where the rule does.
+proof fn kept_call_is_used(
+  plan: Plan,
+  calls: [Call],
+  tips: Catalog,
+  plantings: Map<Name, Date>,
+  priorities: Map<Text, Priority>,
+  week: Week,
+  least: Priority,
+) {
+  require is_shown(plan, calls, tips, plantings) and tips.have_priorities(plan.requests, priorities)
+  claim if plan.carries(week, least) or not plan.tips_needing(week, least).is_empty() {
+    rules.is_used_for(least, plan.schedule.day(week), calls, tips, priorities)
+  }
+
+  prove every id, placed in plan.weeks {
+    any call in calls {
+      call.tips.has(id) and call.date.day_number() == plan.schedule.day(placed)
+    }
+  } by {
+    shown_where_placed(plan, calls, id)
+  }
+
+  prove every id, tip in plan.requests {
+    rules.is_at_least(rules.priority_of(id, tips, priorities), least)
+      == (tip.priority.rank >= least.rank)
+  }
+
+  if plan.tips_needing(week, least).first() is some(later) {
+    prove tips.prerequisites.get(later) == plan.requests[later].prerequisites
+    prove any id in plan.requests[later].prerequisites { plan.weeks.get(id) == week }
+  }
+}
+
+proof fn calls_are_well_used(
+  calendar: Calendar,
+  shown: Report,
+  tips: Catalog,
+  plantings: Map<Name, Date>,
+  priorities: Map<Text, Priority>,
+  today: Date,
+) {
+  spec plan = calendar.plan
+  spec calls = shown.calls
+
+  require is_shown(plan, calls, tips, plantings) and is_open_from(plan, today)
+  require tips.have_priorities(plan.requests, priorities)
+  require report.shows_omissions(shown.omitted, plan)
+
+  claim rules.respects_priority(shown, plan.schedule, tips, plantings, priorities, today)
+  claim if rules.passes_over_high_tip(shown, plan.schedule, tips, today) {
+    rules.has_high_advice(calls, tips, priorities)
+  }
+
+  prove every omitted in shown.omitted {
+    every week: Week {
+      if rules.is_to_come(plan.schedule, week, today)
+          and rules.could_use(plan.schedule, week, omitted.tip, calls, tips, plantings, today) {
+        rules.is_used_for(omitted.priority, plan.schedule.day(week), calls, tips, priorities)
+      }
+    }
+  } by {
+    usable_is_not_awaited(plan, calls, tips, plantings, today, omitted.tip, week)
+    kept_call_is_used(plan, calls, tips, plantings, priorities, week, omitted.priority)
+    prove not plan.can_displace(plan.requests[omitted.tip], week)
+  }
+
+  prove every omitted in shown.omitted {
+    every week: Week {
+      if omitted.priority is :high
+          and plan.requests[omitted.tip].after.is_empty()
+          and rules.is_to_come(plan.schedule, week, today)
+          and omitted.useful_from.day_number()
+            <= plan.schedule.day(week)
+            <= omitted.useful_to.day_number() {
+        rules.has_high_advice(calls, tips, priorities)
+      }
+    }
+  } by {
+    prove rules.could_use(plan.schedule, week, omitted.tip, calls, tips, plantings, today)
+    prove rules.is_used_for(omitted.priority, plan.schedule.day(week), calls, tips, priorities)
   }
 }
