@@ -2,7 +2,8 @@
 """Runs the built program through a season for many farmers, and checks its strings in Python.
 
 The schedules are written, ten weeks of calls are made, every planting date is corrected, and the
-schedules are written again. Give a number of farmers as the argument to try another size.
+schedules are written again. Then a crowded season is planned with priorities. Give a number of farmers
+as the argument to try another size.
 """
 
 import json
@@ -21,6 +22,7 @@ from call_schedule import Call, read_schedule, write_schedule
 START = date(2027, 3, 1)
 SEASON_DAYS = {"maize": 120, "cassava": 360, "cowpea": 80, "rice": 130, "yam": 270}
 SHARED_RECORDINGS = ["WEED", "NPK", "SCOUT", "DRY"]
+PRIORITIES = ["low", "normal", "high"]
 rng = random.Random(1)
 
 
@@ -50,14 +52,18 @@ def make_farmer():
     }
 
 
+def run_program(today, *options):
+    command = [os.environ["PROGRAM"], "tips.json", "farmers.json", "--json", "--today", str(today), *options]
+    output = subprocess.run(command, check=True, stdout=subprocess.PIPE).stdout
+    return [json.loads(line) for line in output.splitlines()]
+
+
 def run(tips, farmers, today):
     Path("tips.json").write_text(json.dumps(tips))
     Path("farmers.json").write_text(json.dumps(farmers, default=str))
-    command = [os.environ["PROGRAM"], "tips.json", "farmers.json", "--json", "--today", str(today)]
     began = time.monotonic()
-    output = subprocess.run(command, check=True, stdout=subprocess.PIPE).stdout
+    reports = {report["farmer"]: report for report in run_program(today)}
     print(f"{len(farmers)} farmers, {len(tips)} tips: {time.monotonic() - began:.1f} s")
-    reports = {report["farmer"]: report for report in map(json.loads, output.splitlines())}
     assert list(reports) == list(farmers)
     for name, farmer in farmers.items():
         check(tips, farmer["plantings"], reports[name], today)
@@ -119,6 +125,44 @@ def test_season(farmer_count):
         assert report["schedule"].count("*") == pasts[name].count("*")
 
 
+def check_priorities(tips, farmer, report, today):
+    """Checks that no tip of a new farmer is left out for less important advice."""
+    rank = {id: PRIORITIES.index(farmer["priorities"].get(id, tip["priority"])) for id, tip in tips.items()}
+    days = {id: date.fromisoformat(call["date"]) for call in report["calls"] for id in call["tips"]}
+    for omitted in report["omitted"]:
+        id = omitted["tip"]
+        assert omitted.get("priority", "normal") == PRIORITIES[rank[id]]
+        important = [other for other in days if rank[other] >= rank[id]]
+        well_used = {days[used] for other in important for used in {other} | chain_behind(tips, other)}
+        for week in range(70):
+            day = days_after(farmer["first_call"], 7 * week)
+            is_in_order = all(days.get(earlier, date.max) < day for earlier in tips[id]["after"])
+            if day >= today and omitted["useful_from"] <= str(day) <= omitted["useful_to"] and is_in_order:
+                assert day in well_used
+
+
+def test_priorities(farmer_count):
+    tips = make_tips()
+    for tip in tips.values():
+        tip["to_day"] += rng.randrange(30)
+        tip["priority"] = rng.choice(PRIORITIES)
+    farmers = {f"farmer-{n}": make_farmer() for n in range(farmer_count)}
+    for farmer in farmers.values():
+        farmer["priorities"] = {id: rng.choice(PRIORITIES) for id in rng.sample(list(tips), 10)}
+
+    today = days_after(START, 35)
+    reports = run(tips, farmers, today)
+    assert sum(not report["is_search_complete"] for report in reports.values()) >= farmer_count // 10
+    visits = []
+    for name, report in reports.items():
+        check_priorities(tips, farmers[name], report, today)
+        for omitted in report["omitted"]:
+            if omitted.get("priority") == "high" and omitted["useful_to"] >= str(today):
+                visits.append({"farmer": name} | {key: omitted[key] for key in ("tip", "useful_from", "useful_to")})
+
+    assert visits and run_program(today, "--follow-up") == sorted(visits, key=lambda visit: visit["useful_to"])
+
+
 def test_against_the_old_writer():
     tips = {
         "maize": {"crop": "maize", "recording": "MAIZE", "from_day": 10, "to_day": 20, "after": []},
@@ -139,4 +183,6 @@ def test_against_the_old_writer():
 
 
 test_against_the_old_writer()
-test_season(int(sys.argv[1]) if len(sys.argv) > 1 else 500)
+farmer_count = int(sys.argv[1]) if len(sys.argv) > 1 else 500
+test_season(farmer_count)
+test_priorities(farmer_count)
