@@ -2,7 +2,7 @@
 
 Writes each farmer's schedule string for the phone service, which plays one recording a week. It replaces the writer in legacy/call_schedule.py, where one crop's tip could overwrite another's, and still has that module's reader check every string.
 
-It fits in as many tips as it can, lets tips that have the same recording share a call, and explains each tip that it leaves out. It only prints, and changes no file.
+It fits in as many tips as it can, the most important first, lets tips that have the same recording share a call, and explains each tip that it leaves out. It only prints, and changes no file.
 
 ## Running it
 Building needs Python 3.11 or later and a C compiler. Keep the folder main.foreign beside the program.
@@ -34,16 +34,27 @@ bola: CS1;2027-03-29;-,MAIZE_PLANT*,NPK*,WEED,-,UREA
 
 `--json` prints the same as a line of JSON for each farmer. Without `--today`, it's today in Nigeria. Use fresh strings from the phone service, since a past call that isn't marked as made is taken as missed.
 
-**TIPS** gives each tip a `crop`, a `recording` (capital letters, digits and `_`), and a window from `from_day` through `to_day`, in days after planting. `after` lists any tips that it depends on, and it's kept behind the ones that they depend on too.
+**TIPS** gives each tip a `crop`, a `recording` (capital letters, digits and `_`), and a window from `from_day` through `to_day`, in days after planting. `after` lists any tips that it depends on, and it's kept behind the ones that they depend on too. `priority` is `"high"`, `"normal"` or `"low"`, and normal if it's left out.
 
-**FARMERS** gives each farmer their `plantings`, and either their current `schedule` or, if they're new, the date of their `first_call`. To correct a planting date, change it and run again.
+**FARMERS** gives each farmer their `plantings`, and either their current `schedule` or, if they're new, the date of their `first_call`. To correct a planting date, change it and run again. `priorities`, such as `{"maize-armyworm": "high"}`, replaces those tips' priorities for that farmer alone.
+
+**The best plan** has the most high tips, then the most normal ones, then the most low ones, and then the fewest calls and the earliest advice. Priority never bends a window or the order. A left-out tip shows its priority unless that's normal, and its reason explains any call that went to less important tips:
+
+```
+  Left out: cassava-stems (high priority), useful 2027-04-05 to 2027-04-18.
+    Every call that it could use is taken: 2027-04-05 by SOIL (needed for maize-npk), 2027-04-12 by NPK.
+```
+
+**`--follow-up`** says whom to visit. It plans as usual, but prints only the high tips that are left out and whose window ends today or later, those that end soonest first. With `--json`, each is an object with `farmer`, `tip`, `useful_from` and `useful_to`. A farmer who's refused isn't on the list, so look at standard error too.
+
+    amina: maize-urea, useful 2027-05-03 to 2027-05-17.
 
 **A schedule string** has the first call's date, and then a slot for each week: `-` for no call, or a recording, with `*` once the call has been made.
 
 | Exit code | Meaning |
 |-|-|
 | 0 | Every farmer has a schedule, though tips may be left out. |
-| 1 | Some farmers were refused, as for an unknown crop or a damaged string. Standard error says why, and the others are printed. |
+| 1 | Some farmers were refused, as for an unknown crop or tip, or a damaged string. Standard error says why, and the others are printed. |
 | 2 | A file or an option is wrong, and nothing is printed. |
 | 3 | The output couldn't be written. |
 | 101 | The program or its Python crashed, so the output is incomplete. |
@@ -58,17 +69,21 @@ For every farmer who gets a schedule:
 - **Order.** A tip is in a later call than each scheduled one that it depends on, directly or through others. If one that it lists in `after` is left out, the farmer has already heard that recording, and its window has no later call that's still to come or that played it. A call that's shown for another tip counts as hearing it only if it came after the window.
 - **Nothing goes missing.** Every tip for a planted crop is either in one call or listed once as omitted, with the right window. No other tip is shown. No two of the tips' crops differ only in case, spaces at the ends or how an accent is encoded.
 - **No room is wasted.** A tip is left out only if no call could carry it as the schedule stands. Each week of its window is past without its recording having been heard, plays another recording, or still has to wait for a tip that it depends on.
+- **No tip is left out for less important advice.** Each call to come that it could use, by its window and its order, carries a tip of at least its priority, or one that a scheduled tip of at least its priority depends on. A left-out tip has the farmer's own priority for it, or else the one in TIPS. The planner swaps tips until this holds, and it's only tested that the swapping ends.
 - **The past stays.** The first call's date, the calls that were made, and the missed and empty slots before today are all unchanged, and no other call is marked as made. A new farmer's string starts on their `first_call`, and has no made or missed call.
 
-A farmer is refused only for giving both or neither of `schedule` and `first_call`, a crop that has no tips, a window outside the years 0 to 9999, a call marked as made after today, or a string that the old reader refuses or misreads.
+A farmer is refused only for giving both or neither of `schedule` and `first_call`, a crop that has no tips, a priority for a tip that doesn't exist, a window outside the years 0 to 9999, a call marked as made after today, or a string that the old reader refuses or misreads.
+
+**The follow-up tips** for a farmer are exactly their report's left-out high tips whose window ends today or later, each once and with its window. Sorting the list loses and adds nothing, and orders it by last day. Those claims are in src/follow_up.stet.
 
 **Checked on every run:** the old reader reads each new string back as the schedule that was meant. It's proved that no schedule is reported without that. A few guards also stop the program on a bug of its own, such as tips that weren't sorted into their order.
 
 **Only tested:**
 - The Python, and that it accepts the strings that are written.
 - Reading the files, refusing tips that depend on each other in a circle, finding today's date, printing and the exit codes.
-- That the reasons are true. On 2,000 random farms, from the two files on, every word of the text and the JSON is compared with a model's.
+- That the reasons are true, and name the right tip as needing a call. On 3,000 random farms, with and without priorities, and from the two files on, every word of the text, the JSON and the follow-up list is compared with a model's.
+- Gathering every farmer's follow-up tips into one list, and the order of those that end on the same day.
 - That a tip which was heard isn't repeated without cause.
-- That the plan has the most tips in the fewest calls. A model looks for a better one in seasons of up to 14 tips and 12 weeks, and of up to 8 tips with very long windows. In a year of about 80 tips, the plan only has to match one that's known to fit them all. Where the search meets its limit, below, it only has to fit every tip in seasons that have room for them.
+- That the plan is the best one. A model looks for a better one in seasons of up to 14 tips and 12 weeks, and of up to 8 tips with very long windows. In a year of about 80 tips, the plan only has to match one that's known to fit them all. Where the search meets its limit, below, it only has to fit every tip in seasons that have room for them.
 
-Where very many windows overlap, the search keeps only its 1,000 most promising drafts each week. The rules above still hold, but a better plan may exist. The report says so if it left a tip out, and `is_search_complete` is false in the JSON. Farmers with one to four crops of 15 tips each take 1 or 2 ms apiece. How many meet that limit depends on the tips: from none to nearly half, in generated sets.
+Where very many windows overlap, the search keeps only its 1,000 most promising drafts each week. If that leaves a tip out, and the farmer's tips aren't all of one priority, it searches again, favoring the important ones, and keeps the better plan. The rules above still hold, but a better plan may exist, such as one that fits a high tip by fitting a low one that it depends on. The report says so if it left a tip out, and `is_search_complete` is false in the JSON. Farmers with one to four crops of 15 tips each take 1 or 2 ms apiece, or about 6 ms with priorities and longer windows. How many meet that limit depends on the tips: from none to all, in generated sets.
