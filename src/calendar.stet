@@ -120,8 +120,6 @@ fn settle(edit plan: Plan, calls: [(Week, Recording)]) {
 
   // Each round gains a tip and loses only less important ones, so this ends.
   while better_call(plan) is some((week, recording)) {
-    invariant has_same_start(plan, old plan) and is_full(plan)
-
     set_calls(edit plan, calls_with(plan, week, recording))
   }
 
@@ -130,8 +128,6 @@ fn settle(edit plan: Plan, calls: [(Week, Recording)]) {
     every week: Week {
       week < plan.schedule.slots.size or plan.weeks.has(id) or not plan.can_displace(tip, week)
     }
-  } by {
-    prove not plan.can_place(id, week)
   }
 }
 

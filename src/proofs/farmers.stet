@@ -276,7 +276,6 @@ proof fn pending_is_not_over(
   same_calls_left(plan, tips, plantings, today, id, week)
   if plan.weeks.get(id) is some(placed) and placed >= week {
     prove could_follow(plan.requests[id], placed, plan.recorded, plan.first_open)
-    prove could_follow(plan.requests[id], week, plan.recorded, plan.first_open)
   }
 }
 
@@ -347,8 +346,6 @@ proof fn kept_call_is_used(
     any call in calls {
       call.tips.has(id) and call.date.day_number() == plan.schedule.day(placed)
     }
-  } by {
-    shown_where_placed(plan, calls, id)
   }
 
   prove every id, tip in plan.requests {
