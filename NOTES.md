@@ -1,17 +1,18 @@
 # Notes
 
 ## Open questions
-- **Is a replay "needed" by a tip that could have gone ahead without it?** We say yes: a tip is needed by every tip that depends on it, as in the report's "needed for". The best plan gives such a replay's week to a more important tip anyway, so this only matters where the search meets its limit.
+- **Does a tip still wait for the ones behind a done tip?** Say urea is after NPK, NPK is after planting, and only NPK is done. We say yes, since rule 2 must hold and only the tips named are done. Urea waits until the planting tip has been played or its window has no call left, even if that leaves urea out. Marking planting as done too ends the wait.
+- **Can a past call for a done tip stand in for another tip with the same recording?** Say the farmer heard WEED when only cassava-weed was due, and later missed maize-weed. We say no: marking cassava-weed as done doesn't let the tips after maize-weed go ahead.
 
 ## What must always hold
 1. A tip is never scheduled outside its useful window.
 2. A tip is never scheduled before one that it depends on, directly or through others.
-3. Every requested tip is either scheduled or listed as omitted, with the reason.
+3. Every tip for a planted crop is shown in just one way: beside a call, as done, or as left out, with the reason.
 4. Calls already made stay exactly as recorded, even when a planting date is corrected.
 5. No tip is overwritten: the week that it's scheduled for plays its recording.
 6. No tip is left out while a call that could carry it is free.
 7. No schedule goes out unless the old reader reads it as it was meant.
-8. The report shows exactly the calls that the string has, and every call to come is for some tip.
+8. The report shows exactly the calls that the string has, and every call to come is for some tip that isn't done.
 9. No tip is left out for less important advice, even where the search meets its limit. Each call to come that it could use, by its window and its order, carries a tip of at least its priority, or one needed by a scheduled tip of at least its priority.
 10. The follow-up list has every left-out high tip whose window ends today or later, once for each farmer, and nothing else.
 
@@ -19,11 +20,14 @@
 - The best plan has the most high tips, then the most normal ones, then the most low ones, then the fewest calls, and then the earliest advice. Each tip counts at its own priority, also when it shares a call, is a replay or has others depending on it. Priority doesn't bend a window or the order, or change the past.
 - A farmer's priorities replace the tips' own, for that farmer alone. One for a crop that they haven't planted has no effect, and one for a tip that doesn't exist gets the farmer refused. A priority other than high, normal or low makes its file wrong.
 - A left-out tip is shown with its priority, unless that's normal. If a call that it could use has only less important tips, the reason names a scheduled tip that depends on one of them and is at least as important as the left-out one: the one played first, and then the first in TIPS.
+- A tip is "needed" by every tip that depends on it, even one that could have gone ahead without it, as after a replay or through a done tip.
+- A farmer's done tips get no call, and the tips that depend on them go ahead without them, whatever their windows and whether or not they were heard. They're listed once each, in the order of TIPS, and named nowhere else in the report or on the follow-up list. A past call that was for one stays, without its name.
+- A done tip for a crop that the farmer hasn't planted has no effect, and one that doesn't exist gets the farmer refused. A `done` that isn't a list of strings, even null, makes the file wrong. A planting date that puts a window outside the years 0 to 9999 is refused even if that tip is done.
 - The follow-up list is sorted by the window's last day, then as in FARMERS, then as in TIPS. A farmer who's refused has no plan, and so isn't on it.
 - The schedule string is the one that legacy/call_schedule.py defines. It has one slot a week, and the dialer marks each call that it has made.
-- A missed tip costs the farmer every tip that depends on it. That includes a farmer who joins after the planting tip's window.
+- A missed tip costs the farmer every tip that depends on it, unless it's marked as done, or a tip between the two is. That includes a farmer who joins after the planting tip's window.
 - A call that a corrected planting date puts outside its tip's window stays, but doesn't count, so the tip is scheduled again or listed as omitted. The tips that depend on it may go ahead once its window has no call left to replay it in. They wait until then even if the replay ends up left out.
-- The string doesn't say which tip a call was for. If another tip with the same recording was due, the call lets this tip's dependents go ahead only if it came after this tip's window. A call that fits none of the farmer's tips always does, and that includes last year's if a planting date is replaced and the string is kept.
+- The string doesn't say which tip a call was for. If another tip with the same recording was due, even one that's now done, the call lets this tip's dependents go ahead only if it came after this tip's window. A call that fits none of the farmer's tips always does, and that includes last year's if a planting date is replaced and the string is kept.
 - For order, a tip depends on the tips behind the ones that it lists. Say urea is after NPK, NPK is after planting, and the farmer heard NPK out of order. Urea then waits until the planting tip has been played or its window has no call left, even if that leaves urea out. After that it goes ahead, even if the planting tip was never heard.
 - A shared recording may be played when only one of its tips is due. The call counts only for the tips that are due.
 - Every call that's still to come is planned afresh, so one that was added by hand and isn't in TIPS is dropped.
