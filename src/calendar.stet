@@ -17,8 +17,8 @@ pub type Calendar {
   pub readonly omitted: Map<Name, Reason>,
   pub readonly is_search_complete: Bool,  // If not, another plan might hold more tips.
 }
-  // Every requested tip is either scheduled or listed as omitted, and not both.
-  claim every id, _ in @plan.requests { @plan.weeks.has(id) != @omitted.has(id) }
+  // Every requested tip is scheduled, done or listed as omitted, and only one of those.
+  claim every id, tip in @plan.requests { (@plan.weeks.has(id) or tip.is_done) != @omitted.has(id) }
   claim every id, _ in @omitted { @plan.requests.has(id) }
 
   // No tip is left out while a call could carry it.
@@ -28,7 +28,7 @@ pub type Calendar {
 
   // Nor is one left out for less important advice.
   claim every id, tip in @plan.requests {
-    every week: Week { @plan.weeks.has(id) or not @plan.can_displace(tip, week) }
+    every week: Week { not (@plan.needs_call(id) and @plan.can_displace(tip, week)) }
   }
 
 pub fn Calendar.new(
@@ -74,7 +74,9 @@ pub fn Calendar.new(
   settle(edit plan, proposal.calls)
 
   // Going by urgency fits the most tips, but may drop one that a more important tip depends on.
-  if not proposal.is_complete and plan.weeks.size < requests.size and priorities_differ(requests) {
+  if not proposal.is_complete
+      and requests.any((id, _) => plan.needs_call(id))
+      and priorities_differ(requests) {
     var other = copy plan
     other.keep_only_past()
     second = search.propose(other, max_drafts, :priority)
@@ -99,7 +101,7 @@ spec fn is_full(plan: Plan) -> Bool {
 }
 
 fn priorities_differ(requests: Map<Name, Request>) -> Bool {
-  Set.of(requests.map((_, tip) => tip.priority)).size > 1
+  Set.of(requests.filter_map((_, tip) => if tip.is_done { none } else { tip.priority })).size > 1
 }
 
 // Counts the scheduled tips of each priority, from high to low.
@@ -113,7 +115,7 @@ fn settle(edit plan: Plan, calls: [(Week, Recording)]) {
   claim has_same_start(plan, old plan)
   claim is_full(plan)
   claim every id, tip in plan.requests {
-    every week: Week { plan.weeks.has(id) or not plan.can_displace(tip, week) }
+    every week: Week { not plan.needs_call(id) or not plan.can_displace(tip, week) }
   }
 
   set_calls(edit plan, calls)
@@ -126,7 +128,7 @@ fn settle(edit plan: Plan, calls: [(Week, Recording)]) {
   // A week after the last call is free, so a tip that could use it would have been given it.
   prove every id, tip in plan.requests {
     every week: Week {
-      week < plan.schedule.slots.size or plan.weeks.has(id) or not plan.can_displace(tip, week)
+      week < plan.schedule.slots.size or not plan.needs_call(id) or not plan.can_displace(tip, week)
     }
   }
 }
@@ -146,13 +148,13 @@ fn better_call(plan: Plan) -> (Week, Recording)? {
   claim if result is none {
     every id, tip in plan.requests {
       every week in 0..plan.schedule.slots.size {
-        plan.weeks.has(id) or not plan.can_displace(tip, week)
+        not plan.needs_call(id) or not plan.can_displace(tip, week)
       }
     }
   }
 
   for id, tip in plan.requests {
-    if plan.weeks.has(id) { continue }
+    if not plan.needs_call(id) { continue }
     for week, _ in plan.schedule.slots {
       if plan.can_displace(tip, week) { return (week, tip.recording) }
     }
@@ -173,12 +175,12 @@ fn calls_with(plan: Plan, changed: Week, replacement: Recording) -> List<(Week, 
 }
 
 fn left_out_of(plan: Plan) -> Map<Name, Reason> {
-  claim every id, _ in plan.requests { plan.weeks.has(id) != result.has(id) }
+  claim every id, _ in plan.requests { plan.needs_call(id) == result.has(id) }
   claim every id, _ in result { plan.requests.has(id) }
 
   var omitted = Map<Name, Reason>()
   for id, tip in plan.requests {
-    if not plan.weeks.has(id) { omitted[id] = reason_for(tip, plan) }
+    if plan.needs_call(id) { omitted[id] = reason_for(tip, plan) }
   }
 
   omitted

@@ -1,5 +1,5 @@
 import tasks
-import ./helpers { day, recorded, tip }
+import ./helpers { day, done, recorded, tip }
 import ./schedule { Slot }
 
 fn calendar(tips: List<(Name, Request)>, slots: List<Slot> = [], today: Int = 0) -> Calendar {
@@ -241,4 +241,59 @@ test "where the search meets its limit, high tips that can wait don't crowd out 
     List.filled_by(11, n => ("low {n}", tip("L{n}", 0, 63, priority: :low)))
   made = calendar(high + low)
   expect not made.is_search_complete and tip_counts(made.plan) == [15, 0, 10]
+}
+
+test "a done tip gives up its week, and isn't left out" {
+  made = calendar([("a", done(tip("A", 0, 0, priority: :high))), ("b", tip("B", 0, 0))])
+  expect made.plan.schedule.slots == [:planned("B")] and made.omitted.is_empty()
+}
+
+test "a tip goes ahead of a done one, whatever that one's window" {
+  (opens, closes) = each((-20, -10), (0, 0), (1, 6), (70, 999_999))
+  made = calendar([("a", done(tip("A", opens, closes))), ("b", tip("B", 0, 14, ["a"]))])
+  expect made.plan.schedule.slots == [:planned("B")] and made.omitted.is_empty()
+}
+
+test "a done tip doesn't let the next overtake the one before it" {
+  (opens, closes, calls): (Int, Int, List<Slot>) = each(
+    (7, 14, [:empty, :planned("A"), :planned("C")]),
+    (14, 14, [:empty, :empty, :planned("A")]),  // There's no room for both in order.
+    (-14, -1, [:planned("C")]),                 // It's too late for the first.
+  )
+
+  made = calendar([
+    ("a", tip("A", opens, closes)),
+    ("b", done(tip("B", 0, 21, ["a"]))),
+    ("c", tip("C", 0, 14, ["b"], ["a"])),
+  ])
+
+  expect made.plan.schedule.slots == calls
+  expect made.omitted.get("c") == if opens == 14 { :needs("a") } else { none }
+}
+
+test "a call for a done tip doesn't stand in for another with its recording" {
+  made = calendar(
+    [
+      ("cassava-weed", done(tip("WEED", 0, 6))),
+      ("maize-weed", tip("WEED", 7, 13)),
+      ("maize-urea", tip("UREA", 14, 20, ["maize-weed"])),
+    ],
+    [:made("WEED"), :planned("WEED")],
+    today: 8,
+  )
+
+  expect made.omitted.get("maize-urea") == :needs("maize-weed")
+}
+
+test "among many tips with long windows, one that's behind a done tip isn't put off" {
+  any_time: List<(Name, Request)> = List.filled_by(15, n => ("tip {n}", tip("R{n}", 0, 180)))
+  made = calendar(
+    any_time + [
+      ("soil", tip("SOIL", 0, 200)),
+      ("lime", done(tip("LIME", 0, 300, ["soil"]))),
+      ("npk", tip("NPK", 35, 41, ["lime"], ["soil"])),
+    ]
+  )
+
+  expect made.omitted.is_empty() and not made.is_search_complete
 }

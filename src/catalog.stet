@@ -148,7 +148,7 @@ fn with_prerequisites(after: [Name], lists: Map<Name, List<Name>>) -> List<Name>
 }
 
 // A tip with one farmer's dates and priority. It's useful from the day `opens` through the day
-// `closes`.
+// `closes`. One that's done needs no call, but its window still says what a past call was for.
 pub data Request {
   recording: Recording,
   opens: DayNumber,
@@ -156,6 +156,7 @@ pub data Request {
   after: List<Name>,
   prerequisites: List<Name>,
   priority: Priority,
+  is_done: Bool = false,
 }
 
 pub type BadPlanting = unknown_crop(Name) | outside_calendar(Name)

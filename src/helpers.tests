@@ -31,3 +31,5 @@ pub fn tip(
 }
 
 pub fn recorded(slots: List<Slot>) -> Schedule { Schedule { first_call: first_call(), slots } }
+
+pub fn done(request: Request) -> Request { Request { ..request, is_done: true } }

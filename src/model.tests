@@ -25,6 +25,7 @@ pub data Tip {
   after: List<Int>,
   is_planted: Bool = true,
   priority: Priority = :normal,
+  is_done: Bool = false,  // The farmer's list names it.
 }
 
 pub data Season { tips: List<Tip>, slots: List<Slot>, today: Int, week_count: Int }
@@ -61,6 +62,14 @@ pub fn Season.with_priorities(take self, seed: u64) -> Season {
   self
 }
 
+pub fn Season.with_done_tips(take self, seed: u64) -> Season {
+  var rng = random.new(seed ^ 0xd09e_d09e)
+  for edit own in @tips { own.is_done = rng.below(4) == 0 }
+  self
+}
+
+pub fn Tip.needs_call(self) -> Bool { @is_planted and not @is_done }
+
 pub fn Season.was_heard(self, recording: Recording, week: Int) -> Bool {
   week < @slots.size and @slots[week] == :made(recording)
 }
@@ -72,6 +81,7 @@ pub fn Season.is_past(self, week: Int) -> Bool {
 pub fn Season.may_follow(self, earlier: Int, week: Int, weeks: [Int?]) -> Bool {
   if weeks[earlier] is some(earlier_week) { return earlier_week < week }
   needed = @tips[earlier]
+  if needed.is_planted and needed.is_done { return true }
   needed.is_planted
     and not @could_come_after(earlier, week, weeks)
     and List.filled_by(week, n => @stands_in_for(earlier, n)).has(true)
@@ -99,7 +109,7 @@ pub fn Season.chain_behind(self, own: Tip) -> List<Int> {
 pub fn Season.could_come_after(self, earlier: Int, week: Int, weeks: [Int?]) -> Bool {
   if weeks[earlier] is some(earlier_week) { return earlier_week >= week }
   needed = @tips[earlier]
-  needed.is_planted and @all_weeks()[week..].any(later => {
+  needed.needs_call() and @all_weeks()[week..].any(later => {
     needed.opens <= 7 * later <= needed.closes
       and (not @is_past(later) or @was_heard(needed.recording, later))
   })
@@ -113,7 +123,7 @@ pub fn Season.is_in_order(self, own: Tip, week: Int, weeks: [Int?]) -> Bool {
 // Says whether one more tip may have that week, given the weeks of the tips before it.
 fn Season.allows_next(self, weeks: [Int?], week: Int) -> Bool {
   own = @tips[weeks.size]
-  if not own.is_planted or 7 * week < own.opens or 7 * week > own.closes { return false }
+  if not own.needs_call() or 7 * week < own.opens or 7 * week > own.closes { return false }
   if @is_past(week) and not @was_heard(own.recording, week) { return false }
   if not @is_in_order(own, week, weeks) { return false }
   for other, taken in weeks {
@@ -140,7 +150,7 @@ pub type Cost = ((Int, Int, Int), Int, Int)
 pub fn Season.cost(self, weeks: [Int?]) -> Cost {
   var high = 0, normal = 0, low = 0
   for at, week in weeks {
-    if week is not none { continue }
+    if week is not none or @tips[at].is_done { continue }
     match @tips[at].priority {
       :high => high += 1
       :normal => normal += 1
@@ -204,6 +214,8 @@ fn Season.planned(self, max_drafts: Size) -> Calendar {
       @chain_behind(own).map(n => "{n}"),
       own.priority,
     )
+
+    requests["{at}"].is_done = own.is_done
   }
 
   Calendar.new(requests, recorded(@slots), day(@today), max_drafts)
@@ -235,7 +247,8 @@ fn Season.is_true(self, reason: Reason, own: Tip, weeks: [Int?]) -> Bool {
 
 test "no allowed plan is better" (seed: u64) {
   plain = random_season(seed, small)
-  season = each(plain, plain.with_priorities(seed))
+  season =
+    each(plain, plain.with_priorities(seed), plain.with_priorities(seed).with_done_tips(seed))
   made = season.planned(1000)
   weeks = season.weeks_in(made)
   expect made.is_search_complete and season.allows(weeks)
@@ -244,7 +257,8 @@ test "no allowed plan is better" (seed: u64) {
 
 test "the quicker model finds a better plan exactly when there is one" (seed: u64) {
   plain = random_season(seed, small)
-  season = each(plain, plain.with_priorities(seed))
+  season =
+    each(plain, plain.with_priorities(seed), plain.with_priorities(seed).with_done_tips(seed))
   (left_out, calls, delay) = season.least_cost([]) else panic("leaving every tip out is allowed")
   expect not season.can_beat((left_out, calls, delay))
   expect season.can_beat((left_out, calls, delay + 1))
@@ -252,9 +266,10 @@ test "the quicker model finds a better plan exactly when there is one" (seed: u6
 
 test "no allowed plan is better in a large season" {
   set_time_limit(120s)
-  has_priorities = each(false, true)
+  (has_priorities, has_done_tips) = each((false, false), (true, false), (true, true))
   for seed in 0..3000 {
     var season = random_season(u64(seed), large)
+    if has_done_tips { season = season.with_done_tips(u64(seed)) }
     if has_priorities { season = season.with_priorities(u64(seed)) }
     made = season.planned(1000)
     weeks = season.weeks_in(made)
@@ -333,14 +348,20 @@ test "where there's room for every tip, a search that drops drafts still fits th
 test "even after a short search, the plan is allowed and its reasons are true" {
   (limits, season_count) = each((small, 5000), (large, 1000))
   has_priorities = each(false, true)
+  has_done_tips = each(false, true)
   for seed in 0..season_count {
     var season = random_season(u64(seed), limits)
+    if has_done_tips { season = season.with_done_tips(u64(seed)) }
     if has_priorities { season = season.with_priorities(u64(seed)) }
     made = season.planned(if seed % 2 == 0 { 1 } else { 1000 })
     weeks = season.weeks_in(made)
     expect season.allows(weeks)
     for at, own in season.tips {
-      if weeks[at] is none { expect season.is_true(made.omitted["{at}"], own, weeks) }
+      if own.is_done {
+        expect not made.omitted.has("{at}")
+      } else if weeks[at] is none {
+        expect season.is_true(made.omitted["{at}"], own, weeks)
+      }
     }
 
     // Every call that's still to come is for some tip.
@@ -352,14 +373,20 @@ test "even after a short search, the plan is allowed and its reasons are true" {
 
 test "even after a short search, no tip is left out for less important advice" {
   set_time_limit(120s)
+
+  // Done tips free their weeks, so it takes more tips to crowd a season.
+  (has_done_tips, tips) = each((false, large.tips), (true, 20))
+  limits = Limits { ..large, tips, weeks: 8 }
   var defended = 0
   for seed in 0..10_000 {
-    season = random_season(u64(seed), Limits { ..large, weeks: 8 }).with_priorities(u64(seed))
+    var season = random_season(u64(seed), limits).with_priorities(u64(seed))
+    if has_done_tips { season = season.with_done_tips(u64(seed)) }
     weeks = season.weeks_in(season.planned(1 + seed % 3))
     expect season.allows(weeks)
     for at, own in season.tips {
       for week in season.all_weeks() {
-        could_use = not season.is_past(week)
+        could_use = own.needs_call()
+          and not season.is_past(week)
           and own.opens <= 7 * week <= own.closes
           and season.is_in_order(own, week, weeks)
         if weeks[at] is none and could_use and not season.has_match_for(own, week, weeks) {
@@ -425,5 +452,36 @@ test "however long the windows are, the best plan is found promptly" {
     weeks = season.weeks_in(made)
     expect made.is_search_complete and season.allows(weeks)
     expect not season.can_beat(season.cost(weeks))
+  }
+}
+
+test "marking tips as done never makes the plan worse for the others" {
+  set_time_limit(120s)
+  for seed in 0..2000 {
+    before = random_season(u64(seed), large).with_priorities(u64(seed))
+    after = before.with_done_tips(u64(seed))
+    (was_left_out, _, _) = after.cost(before.weeks_in(before.planned(1000)))
+    (left_out, _, _) = after.cost(after.weeks_in(after.planned(1000)))
+    expect left_out <= was_left_out
+  }
+}
+
+test "even in a short search, a done tip's window and priority don't sway a new farmer's plan" {
+  set_time_limit(120s)
+  has_priorities = each(false, true)
+  for seed in 0..2000 {
+    var season = Season { ..random_season(u64(seed), large), slots: [] }.with_done_tips(u64(seed))
+    if has_priorities { season = season.with_priorities(u64(seed)) }
+    var other = copy season
+    for edit own in other.tips {
+      if own.is_done {
+        own = Tip { ..own, opens: 0, closes: 999_999, priority: :low }
+      }
+    }
+
+    made = season.planned(1 + seed % 5)
+    remade = other.planned(1 + seed % 5)
+    expect made.plan.weeks == remade.plan.weeks and made.omitted == remade.omitted
+    expect made.is_search_complete == remade.is_search_complete
   }
 }

@@ -16,6 +16,9 @@ pub type Plan {
     @requests.get(id) is some(tip) and tip.opens <= @schedule.day(week) <= tip.closes
   }
 
+  // A done tip is never scheduled.
+  claim every id, _ in @weeks { @requests.get(id) is some(tip) and not tip.is_done }
+
   // A tip is never scheduled before one that it depends on, or in the same call. If that one is
   // left out, the farmer has heard its recording, and no call is left in which it could follow.
   claim every id, week in @weeks {
@@ -24,8 +27,9 @@ pub type Plan {
         earlier_week < week
       } else {
         @requests.get(earlier) is some(needed)
-          and is_heard_before(earlier, needed, week, @requests, @recorded)
-          and not could_follow(needed, week, @recorded, @first_open)
+          and (needed.is_done
+            or (is_heard_before(earlier, needed, week, @requests, @recorded)
+              and not could_follow(needed, week, @recorded, @first_open)))
       }
     }
   }
@@ -34,6 +38,7 @@ pub type Plan {
   claim every id, week in @weeks {
     @requests.get(id) is some(tip) and every earlier in tip.prerequisites {
       if @requests.get(earlier) is some(needed)
+          and not needed.is_done
           and could_follow(needed, week, @recorded, @first_open) {
         @weeks.get(earlier) is some(earlier_week) and earlier_week < week
       }
@@ -89,7 +94,8 @@ pub spec fn could_follow(tip: Request, week: Week, recorded: Schedule, first_ope
   }
 }
 
-// Says whether another tip with the recording is due on that day.
+// Says whether another tip with the recording is due on that day. A done one counts, or marking it
+// would pass its call off as this tip's.
 pub fn has_rival(id: Name, recording: Recording, day: Int, requests: Map<Name, Request>) -> Bool {
   requests.any((other, tip) => {
     other != id and tip.recording == recording and tip.opens <= day <= tip.closes
@@ -129,13 +135,19 @@ pub fn Plan.first_heard(self, recording: Recording) -> Week? {
   @recorded.slots.find_where(slot => slot is :made(played) and played == recording)
 }
 
+// Says whether the tip is requested, isn't done and has no week yet.
+pub fn Plan.needs_call(self, id: Name) -> Bool {
+  not @weeks.has(id) and @requests.get(id) is some(tip) and not tip.is_done
+}
+
 // Says whether the tips that depend on `id` are free to go in that week.
 pub fn Plan.is_done_before(self, id: Name, week: Week) -> Bool {
   if @weeks.get(id) is some(scheduled) { return scheduled < week }
+  tip = @requests.get(id) else return false
+  if tip.is_done { return true }
 
   // A corrected date can leave a call outside its window. That shouldn't cost the farmer the rest
   // of the season's advice.
-  tip = @requests.get(id) else return false
   not @has_call_left(tip, week) and @was_heard_before(id, tip, week)
 }
 
@@ -168,11 +180,12 @@ fn Plan.was_heard_before(self, id: Name, tip: Request, week: Week) -> Bool {
   false
 }
 
-// Says whether the tip could still be played in that week or a later one. A tip that was heard out
-// of order lets the next go ahead, but not before its own prerequisites have had their turn.
+// Says whether the tip could still be played in that week or a later one. A tip that's done, or was
+// heard out of order, lets the next go ahead, but not before its own prerequisites have had their
+// turn.
 pub fn Plan.is_pending(self, id: Name, week: Week) -> Bool {
   if @weeks.get(id) is some(scheduled) { return scheduled >= week }
-  @requests.get(id) is some(tip) and @has_call_left(tip, week)
+  @requests.get(id) is some(tip) and not tip.is_done and @has_call_left(tip, week)
 }
 
 // Returns a tip that has to be played before this one can go in that week, if there is one.
@@ -192,7 +205,7 @@ fn Plan.can_play(self, recording: Recording, week: Week) -> Bool {
 pub fn Plan.can_place(self, id: Name, week: Week) -> Bool {
   tip = @requests.get(id) else return false
   tip.opens <= @schedule.day(week) <= tip.closes
-    and not @weeks.has(id)
+    and @needs_call(id)
     and @can_play(tip.recording, week)
     and tip.after.all(earlier => @is_done_before(earlier, week))
     and tip.prerequisites.all(earlier => not @is_pending(earlier, week))
@@ -262,19 +275,19 @@ pub fn Plan.keep_only_past(edit self) {
   @schedule.slots.truncate(first_open)
 }
 
-// Returns the week after the last one that any tip which has no week yet could use.
+// Returns the week after the last one that any tip which needs a call could use.
 pub fn Plan.end(self) -> Week {
-  claim every id, tip in @requests { @weeks.has(id) or tip.closes < @schedule.day(result) }
+  claim every id, tip in @requests { not @needs_call(id) or tip.closes < @schedule.day(result) }
 
   var end: Week = 0
   for id, tip in @requests {
-    if not @weeks.has(id) { end = max(end, @schedule.weeks_before(tip.closes + 1)) }
+    if @needs_call(id) { end = max(end, @schedule.weeks_before(tip.closes + 1)) }
   }
 
   end
 }
 
-// Gives each tip that has no week yet the first one before `end` that it can use.
+// Gives each tip that needs a call the first one before `end` that it can use.
 pub fn Plan.fill(edit self, end: Week) {
   claim identical(self, Plan { ..old self, schedule: @schedule, weeks: @weeks })
   claim every id, _ in old @weeks { @weeks.has(id) }

@@ -25,6 +25,16 @@ type TipIndex = Size
 // `worth` is what it adds to a score, and `stake` is the highest worth among it and those tips.
 type Span { start: Week, end: Week, matters_until: Week, deadline: Int, worth: Int, stake: Int }
 
+// A done tip is never due, and only passes on the deadline and stake of those that depend on it.
+const done_span = Span {
+  start: 0,
+  end: 0,
+  matters_until: 0,
+  deadline: Int.max_value(),
+  worth: 0,
+  stake: 0,
+}
+
 // A tip that can go in this week's call, in any draft that has the tips it waits for.
 type Due { tip: TipIndex, waits_for: List<TipIndex> }
 
@@ -79,7 +89,7 @@ pub fn propose(plan: Plan, max_drafts: Size, guide: Guide) -> Proposal {
 fn worth_of(priority: Priority, plan: Plan) -> Int {
   var worth = 1
   for lower in Priority.all.filter(other => other.rank < priority.rank) {
-    worth *= 1 + plan.requests.count((_, tip) => tip.priority == lower)
+    worth *= 1 + plan.requests.count((_, tip) => tip.priority == lower and not tip.is_done)
   }
 
   worth
@@ -88,6 +98,7 @@ fn worth_of(priority: Priority, plan: Plan) -> Int {
 fn spans_of(plan: Plan) -> List<Span> {
   worths = Map.of(Priority.all, priority => (priority, worth_of(priority, plan)))
   var spans = plan.requests.map((_, tip) => {
+    if tip.is_done { return done_span }
     end = plan.schedule.weeks_before(tip.closes + 1)
     start = plan.schedule.weeks_before(tip.opens)
     worth = worths[tip.priority]
@@ -97,10 +108,12 @@ fn spans_of(plan: Plan) -> List<Span> {
   // A tip has more prerequisites than any that it depends on, so this goes from last to first.
   positions = List.filled_by(spans.size, at => at)
   for at in positions.sorted_by(at => -plan.requests.value_at(at).prerequisites.size) {
-    for id in plan.requests.value_at(at).after {
+    tip = plan.requests.value_at(at)
+    weeks_taken = if tip.is_done { 0 } else { 1 }
+    for id in tip.after {
       earlier = plan.requests.position(id) else continue
       spans[earlier].matters_until = max(spans[earlier].matters_until, spans[at].end)
-      spans[earlier].deadline = min(spans[earlier].deadline, spans[at].deadline - 1)
+      spans[earlier].deadline = min(spans[earlier].deadline, spans[at].deadline - weeks_taken)
       spans[earlier].stake = max(spans[earlier].stake, spans[at].stake)
     }
   }
@@ -139,8 +152,9 @@ fn due_by_recording(plan: Plan, spans: [Span], week: Week) -> Map<Recording, Lis
       if plan.is_done_before(id, week) { none } else { plan.requests.position(id) }
     })
 
-    // A tip that's placed has waited for its own prerequisites, but one that was only heard hasn't.
-    // A pending one's window is still open, so a draft that has placed it still lists it.
+    // A tip that's placed has waited for its own prerequisites, but one that's done or was only
+    // heard hasn't. A pending one's window is still open, so a draft that has placed it still lists
+    // it.
     if tip.after.any(id => not plan.weeks.has(id) and plan.is_done_before(id, week)) {
       for id in tip.prerequisites {
         if plan.is_pending(id, week) and plan.requests.position(id) is some(earlier) {
