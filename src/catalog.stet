@@ -156,16 +156,17 @@ pub data Request {
   after: List<Name>,
   prerequisites: List<Name>,
   priority: Priority,
-  is_done: Bool = false,
+  is_done: Bool,
 }
 
 pub type BadPlanting = unknown_crop(Name) | outside_calendar(Name)
 
-// `priorities` are the farmer's own, which replace the tips'.
+// `priorities` are the farmer's own, which replace the tips'. `done` names their done tips.
 pub fn Catalog.requests(
   self,
   plantings: Map<Name, Date>,
   priorities: Map<Text, Priority>,
+  done: [Text],
 ) -> Map<Name, Request> {
   claim if succeeds { @are_requests(result, plantings) }
   claim if succeeds { @have_priorities(result, priorities) }
@@ -177,17 +178,17 @@ pub fn Catalog.requests(
 
   var requests = Map<Name, Request>()
   for id, tip in @tips {
-    invariant every done, own in @tips {
-      if not _rest.has(done) and plantings.has(own.crop) { requests.has(done) }
+    invariant every seen, own in @tips {
+      if not _rest.has(seen) and plantings.has(own.crop) { requests.has(seen) }
     }
 
-    invariant every done, request in requests { @is_request(done, request, plantings) }
+    invariant every seen, request in requests { @is_request(seen, request, plantings) }
     invariant @have_priorities(requests, priorities)
 
     planted = plantings.get(tip.crop) else continue
     priority = priorities.get(id) else tip.priority
-    requests[id] =
-      tip.dated(planted, @prerequisites[id], priority) else fail BadPlanting.outside_calendar(id)
+    requests[id] = tip.dated(planted, @prerequisites[id], priority, done.has(id))
+      else fail BadPlanting.outside_calendar(id)
   }
 
   requests
@@ -228,8 +229,14 @@ spec fn is_dated(request: Request, tip: Tip, planted: Date) -> Bool {
     and request.closes == planted.day_number() + tip.to_day
 }
 
-fn Tip.dated(self, planted: Date, prerequisites: List<Name>, priority: Priority) -> Request? {
+fn Tip.dated(
+  self,
+  planted: Date,
+  prerequisites: List<Name>,
+  priority: Priority,
+  is_done: Bool,
+) -> Request? {
   opens = try DayNumber.of(planted.day_number() + @from_day)
   closes = try DayNumber.of(planted.day_number() + @to_day)
-  Request { recording: @recording, opens, closes, after: @after, prerequisites, priority }
+  Request { recording: @recording, opens, closes, after: @after, prerequisites, priority, is_done }
 }

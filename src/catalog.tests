@@ -9,7 +9,7 @@ const two_crops = `
   `
 
 fn requests_for(crop: Name, planted: Str) -> Map<Name, Request> {
-  Catalog.parse(two_crops).requests(Map.of_pairs([(crop, date(planted))]), Map())
+  Catalog.parse(two_crops).requests(Map.of_pairs([(crop, date(planted))]), Map(), [])
 }
 
 // Returns why the catalog is refused once a part of it has been replaced.

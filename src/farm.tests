@@ -48,6 +48,11 @@ pub fn Farm.with_priorities(take self, seed: u64) -> Farm {
   self
 }
 
+pub fn Farm.with_done_tips(take self, seed: u64) -> Farm {
+  @season = @season.with_done_tips(seed)
+  self
+}
+
 // A normal priority isn't written.
 fn Farm.stated_priority(self, tip: Int) -> Text? {
   priority = @season.tips[tip].priority
@@ -105,7 +110,11 @@ pub fn Farm.farmers_file(self) -> Text {
 
   own = Map.of(@replaced.keys(), at => (@name(at), "{@season.tips[at].priority.name}"))
   priorities = if own.is_empty() { "" } else { ", \"priorities\": {json.encode(own)}" }
-  "\{\"ada\": \{\"plantings\": {json.encode(plantings)}, {calls}{priorities}}}"
+
+  // The list isn't in the order of TIPS, and has one tip twice.
+  marked = @names(@listed.filter(at => @season.tips[at].is_done)).sorted()
+  done = if marked.is_empty() { "" } else { ", \"done\": {json.encode(marked + [marked[0]])}" }
+  "\{\"ada\": \{\"plantings\": {json.encode(plantings)}, {calls}{priorities}{done}}}"
 }
 
 fn Farm.recorded_slot(self, week: Int) -> Text {
@@ -174,8 +183,12 @@ fn Farm.calls(self, weeks: [Int?]) -> List<Call> {
   calls
 }
 
+fn Farm.done(self) -> List<Text> {
+  @names(@listed.filter(at => @season.tips[at].is_planted and @season.tips[at].is_done))
+}
+
 fn Farm.omissions(self, weeks: [Int?]) -> List<Omission> {
-  @listed.filter(at => @season.tips[at].is_planted and weeks[at] is none).map(at => {
+  @listed.filter(at => @season.tips[at].needs_call() and weeks[at] is none).map(at => {
     tip = @season.tips[at]
     var why = @reason(tip, weeks)
     if @season.all_weeks().first_where(week => @season.was_heard(tip.recording, week))
@@ -240,14 +253,12 @@ fn Farm.excuse(self, week: Int, tip: model.Tip, weeks: [Int?]) -> Text {
 }
 
 pub fn Farm.json_for(self, weeks: [Int?]) -> Text {
-  json.object()
-      .put("farmer", "ada")
-      .put("schedule", @string(@new_slots(weeks)))
-      .put("calls", @calls(weeks))
-      .put("omitted", @omissions(weeks))
-      .put("is_search_complete", true)
-      .finish()
-    + "\n"
+  var line = json.object()
+    .put("farmer", "ada")
+    .put("schedule", @string(@new_slots(weeks)))
+    .put("calls", @calls(weeks))
+  if not @done().is_empty() { line = line.put("done", @done()) }
+  line.put("omitted", @omissions(weeks)).put("is_search_complete", true).finish() + "\n"
 }
 
 // What --follow-up prints, a day at a time.
@@ -256,7 +267,7 @@ pub fn Farm.follow_up_for(self, weeks: [Int?]) -> Text {
   for day in @season.today..7 * @season.week_count {
     for at in @listed {
       tip = @season.tips[at]
-      if tip.closes == day and tip.is_planted and tip.priority is :high and weeks[at] is none {
+      if tip.closes == day and tip.needs_call() and tip.priority is :high and weeks[at] is none {
         text += "ada: {@name(at)}, useful {@date_of(tip.opens)} to {@date_of(day)}.\n"
       }
     }
@@ -274,6 +285,7 @@ pub fn Farm.text_for(self, weeks: [Int?]) -> Text {
     text += "{row.trim_end()}\n"
   }
 
+  if not @done().is_empty() { text += "  Done: {@done().join(", ")}.\n" }
   for omitted in @omissions(weeks) {
     note = if omitted.priority is some(priority) { " ({priority} priority)" } else { "" }
     text += "  Left out: {omitted.tip}{note}, useful {omitted.useful_from} to {omitted.useful_to}.\n"

@@ -12,12 +12,14 @@ import ./rules
 import ./schedule { Recording, Schedule, Week }
 
 // A farmer who's already being called has a `schedule`, and a new one has a `first_call`.
-// `priorities` is by tip. A key that couldn't even be a tip's name stops only this farmer.
+// `priorities` is by tip, and `done` lists tips. One that couldn't even be a tip's name stops only
+// this farmer.
 pub data Farmer {
   plantings: Map<Name, Date>,
   schedule: Text?,
   first_call: Date?,
   priorities: Map<Text, Priority> = Map(),
+  done: List<Text> = [],
 }
 
 pub Farmer is Json
@@ -220,7 +222,13 @@ pub fn Farmer.advise(self, tips: Catalog, today: Date) -> Report {
     }
   }
 
-  requests = tips.requests(@plantings, @priorities) catch e {
+  for id in @done {
+    if not tips.tips.has(id) {
+      fail Refusal { why: "{id} is marked as done, but isn't a tip" }
+    }
+  }
+
+  requests = tips.requests(@plantings, @priorities, @done) catch e {
     fail Refusal {
       why: match e {
         :unknown_crop(crop) => "there are no tips for the crop {crop}"

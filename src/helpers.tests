@@ -27,6 +27,7 @@ pub fn tip(
     after,
     prerequisites: after + indirectly_after,
     priority,
+    is_done: false,
   }
 }
 

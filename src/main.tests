@@ -143,6 +143,38 @@ test "a left-out tip shows the priority that it has for that farmer, unless that
   expect Stdout.out.contains(`which is left out."}`)
 }
 
+test "a farmer whose done list names a tip that doesn't exist is refused" {
+  id = each("maize-striga", "Maize-weed", "maize", "PLANT", "")
+  bola = amina.replace("amina", "bola").replace("}, ", "}, \"done\": [\"maize-weed\", \"{id}\"], ")
+  expect run_with("{bola}, {amina}") == 1
+  expect Log.lines == ["crop-calendar: bola: {id} is marked as done, but isn't a tip"]
+  expect Stdout.out.starts_with("amina: ") and not Stdout.out.contains("bola")
+}
+
+test "a done list that isn't a list of strings makes the file wrong" {
+  wrong = each(`"maize-weed"`, "null", "true", `{}`, "[1]", "[null]", `[["maize-weed"]]`)
+  expect run_with(amina.replace("}, ", "}, \"done\": {wrong}, ")) == 2 and Stdout.out == ""
+  expect Log.lines[0].contains("amina.done")
+}
+
+test "done tips are listed once each, in the order of TIPS, if their crops are planted" {
+  bola = `
+    "bola": {"plantings": {"maize": "2027-04-06"}, "schedule": "CS1;2027-04-05;PLANT*,-,WEED",
+      "done": ["maize-weed", "cassava-weed", "maize-plant", "maize-weed"]}
+    `
+  expect run_with(bola) == 0
+  expect Stdout.out == """
+    bola: CS1;2027-04-05;PLANT*
+      2027-04-05  made  PLANT
+      Done: maize-plant, maize-weed.
+
+    """
+
+  Stdout.out.clear()
+  expect run_with(bola, ["--json", "--today", "2027-04-06"]) == 0
+  expect Stdout.out.contains(`"tips":[]}],"done":["maize-plant","maize-weed"],"omitted":[],`)
+}
+
 test "a farmers' file that can't be understood gives no schedules" {
   entries =
     each("{amina}, {amina}", amina.replace("cassava", "maize"), amina.replace("04-06", "02-30"))
@@ -214,11 +246,14 @@ fn output_for(farm: Farm, options: List<Text>) -> Text {
 test "from the files to the last word printed, a random farm gets what the model says" {
   set_time_limit(120s)
   limits = each(model.small, model.large, model.crowded)
-  has_priorities = each(false, true)
+  (has_priorities, has_done_tips) = each((false, false), (true, false), (true, true))
   var everything = "", visit_count = 0
-  for seed in 0..1000 {
+
+  // Done tips free their weeks, so it takes more farms to reach the rarer reasons.
+  for seed in 0..if has_done_tips { 2000 } else { 1000 } {
     var farm = Farm.random(u64(seed), limits)
     if has_priorities { farm = farm.with_priorities(u64(seed)) }
+    if has_done_tips { farm = farm.with_done_tips(u64(seed)) }
     line = output_for(farm, ["--json"])
 
     // Several plans may be best, so the model judges the program's and then works out the rest.
@@ -241,6 +276,7 @@ test "from the files to the last word printed, a random farm gets what the model
     expect everything.count(words) >= 10
   }
 
+  if has_done_tips { expect everything.count("Done: ") >= 100 }
   if has_priorities {
     expect visit_count >= 100
     expect everything.count("(high priority)") >= 10 and everything.count("(low priority)") >= 10

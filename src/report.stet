@@ -1,4 +1,5 @@
-// What the command says about one farmer: the string, its calls, and the advice left out.
+// What the command says about one farmer: the string, its calls, and the advice that's done or left
+// out.
 import format
 import json { Json }
 import time { Date }
@@ -26,9 +27,12 @@ Omission is Json { omits_defaults = true }
 pub data Report {
   schedule: Text,
   calls: List<Call>,
+  done: List<Name> = [],
   omitted: List<Omission>,
   is_search_complete: Bool,
 }
+
+Report is Json { omits_defaults = true }
 
 pub fn Report.new(calendar: Calendar) -> Report {
   // The string is the plan's, as the old reader understands it.
@@ -60,6 +64,7 @@ pub fn Report.new(calendar: Calendar) -> Report {
   Report {
     schedule: calendar.plan.schedule.write(),
     calls: calls_in(calendar.plan),
+    done: done_in(calendar.plan),
     omitted: calendar.omitted.map((id, reason) => omission(id, reason, calendar.plan)),
     is_search_complete: calendar.is_search_complete,
   }
@@ -121,6 +126,10 @@ fn calls_in(plan: Plan) -> List<Call> {
   }
 
   calls
+}
+
+fn done_in(plan: Plan) -> List<Name> {
+  plan.requests.keys().filter(id => plan.requests[id].is_done)
 }
 
 // Each is a requested tip that the plan has no week for, with its window and priority.
@@ -187,6 +196,7 @@ pub fn Report.for_people(self, farmer: Name) -> Text {
   rows: List<List<Text>> =
     @calls.map(call => ["{call.date}", call.status.name, call.recording, call.tips.join(", ")])
   for line in unicode.format_table(rows, []).lines() { text += "  {line}\n" }
+  if not @done.is_empty() { text += "  Done: {@done.join(", ")}.\n" }
   for omitted in @omitted {
     name = if omitted.priority is :normal {
       omitted.tip
