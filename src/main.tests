@@ -501,3 +501,216 @@ test "a tip with an unknown priority is named" {
   expect Stdout.out == ""
   expect Log.lines[0].contains("maize-npk")
 }
+
+// The cases that came with the ticket on done tips.
+
+const maize_steps = `
+  {
+    "maize-seed": {"crop": "maize", "recording": "SEED", "from_day": -21, "to_day": -8},
+    "maize-plant": {"crop": "maize", "recording": "PLANT", "from_day": -7, "to_day": 0, "after": ["maize-seed"]},
+    "maize-npk": {"crop": "maize", "recording": "NPK", "from_day": 7, "to_day": 21, "after": ["maize-plant"]},
+    "maize-urea": {"crop": "maize", "recording": "UREA", "from_day": 28, "to_day": 42, "after": ["maize-npk"]}
+  }
+  `
+
+test "a farmer who joins after planting gets the later tips once planting is done" {
+  entries = `
+    "amina": {"plantings": {"maize": "2027-04-01"}, "first_call": "2027-04-05", "done": ["maize-plant", "maize-seed"]},
+    "bola": {"plantings": {"maize": "2027-04-01"}, "first_call": "2027-04-05", "done": ["maize-plant"]},
+    "chidi": {"plantings": {"maize": "2027-04-01"}, "first_call": "2027-04-05", "done": ["maize-seed"]}
+    `
+
+  expect run_with(entries, ["--today", "2027-04-05"], maize_steps) == 0
+  expect Stdout.out == `
+    amina: CS1;2027-04-05;-,NPK,-,-,UREA
+      2027-04-12  planned  NPK   maize-npk
+      2027-05-03  planned  UREA  maize-urea
+      Done: maize-seed, maize-plant.
+    bola: CS1;2027-04-05;-,NPK,-,-,UREA
+      2027-04-12  planned  NPK   maize-npk
+      2027-05-03  planned  UREA  maize-urea
+      Done: maize-plant.
+      Left out: maize-seed, useful 2027-03-11 to 2027-03-24.
+        None of the farmer's weekly calls falls in its window.
+    chidi: CS1;2027-04-05;
+      Done: maize-seed.
+      Left out: maize-plant, useful 2027-03-25 to 2027-04-01.
+        None of the farmer's weekly calls falls in its window.
+      Left out: maize-npk, useful 2027-04-08 to 2027-04-22.
+        It has to come after maize-plant, which is left out.
+      Left out: maize-urea, useful 2027-04-29 to 2027-05-13.
+        It has to come after maize-npk, which is left out.
+
+    `
+}
+
+test "a done tip's week is free for other advice, for that farmer alone" {
+  catalog = `
+    {
+      "maize-weed": {"crop": "maize", "recording": "WEED", "from_day": 14, "to_day": 20, "priority": "high"},
+      "maize-armyworm": {"crop": "maize", "recording": "ARMYWORM", "from_day": 14, "to_day": 20},
+      "maize-striga": {"crop": "maize", "recording": "STRIGA", "from_day": 21, "to_day": 27},
+      "maize-urea": {"crop": "maize", "recording": "UREA", "from_day": 28, "to_day": 34}
+    }
+    `
+  entries = `
+    "amina": {"plantings": {"maize": "2027-03-22"}, "schedule": "CS1;2027-04-05;WEED,STRIGA,UREA", "done": ["maize-weed", "maize-striga"]},
+    "bola": {"plantings": {"maize": "2027-03-22"}, "schedule": "CS1;2027-04-05;WEED,STRIGA,UREA"},
+    "chidi": {"plantings": {"maize": "2027-03-22"}, "schedule": "CS1;2027-04-05;WEED,STRIGA,UREA", "done": ["maize-weed", "maize-armyworm", "maize-striga", "maize-urea"]}
+    `
+
+  expect run_with(entries, ["--today", "2027-04-05"], catalog) == 0
+  expect Stdout.out == `
+    amina: CS1;2027-04-05;ARMYWORM,-,UREA
+      2027-04-05  planned  ARMYWORM  maize-armyworm
+      2027-04-19  planned  UREA      maize-urea
+      Done: maize-weed, maize-striga.
+    bola: CS1;2027-04-05;WEED,STRIGA,UREA
+      2027-04-05  planned  WEED    maize-weed
+      2027-04-12  planned  STRIGA  maize-striga
+      2027-04-19  planned  UREA    maize-urea
+      Left out: maize-armyworm, useful 2027-04-05 to 2027-04-11.
+        Every call that it could use is taken: 2027-04-05 by WEED.
+    chidi: CS1;2027-04-05;
+      Done: maize-weed, maize-armyworm, maize-striga, maize-urea.
+
+    `
+}
+
+test "in JSON, done tips come after the calls, unless there are none" {
+  catalog = `
+    {
+      "maize-weed": {"crop": "maize", "recording": "WEED", "from_day": 14, "to_day": 27},
+      "cassava-weed": {"crop": "cassava", "recording": "WEED", "from_day": 14, "to_day": 27},
+      "cassava-gaps": {"crop": "cassava", "recording": "GAPS", "from_day": 0, "to_day": 6},
+      "cassava-stems": {"crop": "cassava", "recording": "STEMS", "from_day": -14, "to_day": -1}
+    }
+    `
+  entries = `
+    "amina": {"plantings": {"maize": "2027-03-29", "cassava": "2027-04-05"}, "first_call": "2027-04-05", "done": ["cassava-gaps", "maize-weed", "cassava-gaps"]},
+    "bola": {"plantings": {"maize": "2027-03-29", "cassava": "2027-04-05"}, "first_call": "2027-04-05", "done": []}
+    `
+
+  expect run_with(entries, ["--today", "2027-04-05", "--json"], catalog) == 0
+  expect Stdout.out == `
+    {"farmer":"amina","schedule":"CS1;2027-04-05;-,-,WEED","calls":[{"date":"2027-04-19","recording":"WEED","status":"planned","tips":["cassava-weed"]}],"done":["maize-weed","cassava-gaps"],"omitted":[{"tip":"cassava-stems","useful_from":"2027-03-22","useful_to":"2027-04-04","why":"None of the farmer's weekly calls falls in its window."}],"is_search_complete":true}
+    {"farmer":"bola","schedule":"CS1;2027-04-05;GAPS,-,WEED","calls":[{"date":"2027-04-05","recording":"GAPS","status":"planned","tips":["cassava-gaps"]},{"date":"2027-04-19","recording":"WEED","status":"planned","tips":["maize-weed","cassava-weed"]}],"omitted":[{"tip":"cassava-stems","useful_from":"2027-03-22","useful_to":"2027-04-04","why":"None of the farmer's weekly calls falls in its window."}],"is_search_complete":true}
+
+    `
+}
+
+test "a past call for a done tip stays, without the tip's name" {
+  entries = `
+    "amina": {"plantings": {"maize": "2027-04-06"}, "schedule": "CS1;2027-03-29;SEED*,PLANT,-,NPK,-,-,UREA", "done": ["maize-seed", "maize-plant"]},
+    "bola": {"plantings": {"maize": "2027-04-06"}, "schedule": "CS1;2027-03-29;SEED*,PLANT,-,NPK,-,-,UREA"}
+    `
+
+  expect run_with(entries, ["--today", "2027-04-12"], maize_steps) == 0
+  expect Stdout.out == `
+    amina: CS1;2027-03-29;SEED*,PLANT,-,NPK,-,-,UREA
+      2027-03-29  made     SEED
+      2027-04-05  missed   PLANT
+      2027-04-19  planned  NPK    maize-npk
+      2027-05-10  planned  UREA   maize-urea
+      Done: maize-seed, maize-plant.
+    bola: CS1;2027-03-29;SEED*,PLANT
+      2027-03-29  made    SEED   maize-seed
+      2027-04-05  missed  PLANT
+      Left out: maize-plant, useful 2027-03-30 to 2027-04-06.
+        It's too late for every call in its window.
+      Left out: maize-npk, useful 2027-04-13 to 2027-04-27.
+        It has to come after maize-plant, which is left out.
+      Left out: maize-urea, useful 2027-05-04 to 2027-05-18.
+        It has to come after maize-npk, which is left out.
+
+    `
+}
+
+test "a tip goes ahead of a done one's window, but still needs the others that it lists" {
+  catalog = `
+    {
+      "maize-npk": {"crop": "maize", "recording": "NPK", "from_day": 14, "to_day": 35},
+      "maize-weed": {"crop": "maize", "recording": "WEED", "from_day": 7, "to_day": 13},
+      "maize-urea": {"crop": "maize", "recording": "UREA", "from_day": 7, "to_day": 27, "after": ["maize-npk", "maize-weed"]}
+    }
+    `
+  entries = `
+    "amina": {"plantings": {"maize": "2027-03-29"}, "done": ["maize-npk"], "first_call": "2027-04-05"},
+    "bola": {"plantings": {"maize": "2027-03-29"}, "done": ["maize-npk"], "first_call": "2027-04-12"}
+    `
+
+  expect run_with(entries, ["--today", "2027-04-05"], catalog) == 0
+  expect Stdout.out == `
+    amina: CS1;2027-04-05;WEED,UREA
+      2027-04-05  planned  WEED  maize-weed
+      2027-04-12  planned  UREA  maize-urea
+      Done: maize-npk.
+    bola: CS1;2027-04-12;
+      Done: maize-npk.
+      Left out: maize-weed, useful 2027-04-05 to 2027-04-11.
+        None of the farmer's weekly calls falls in its window.
+      Left out: maize-urea, useful 2027-04-05 to 2027-04-25.
+        It has to come after maize-weed, which is left out.
+
+    `
+}
+
+test "--follow-up doesn't list a done tip" {
+  catalog = `
+    {
+      "maize-seed": {"crop": "maize", "recording": "SEED", "from_day": -21, "to_day": -8},
+      "maize-plant": {"crop": "maize", "recording": "PLANT", "from_day": -7, "to_day": 0, "after": ["maize-seed"], "priority": "high"},
+      "maize-npk": {"crop": "maize", "recording": "NPK", "from_day": 7, "to_day": 21, "after": ["maize-plant"], "priority": "high"},
+      "maize-urea": {"crop": "maize", "recording": "UREA", "from_day": 28, "to_day": 42, "after": ["maize-npk"], "priority": "high"}
+    }
+    `
+  entries = `
+    "amina": {"plantings": {"maize": "2027-04-01"}, "first_call": "2027-04-05", "done": ["maize-plant"]},
+    "bola": {"plantings": {"maize": "2027-04-01"}, "first_call": "2027-04-05"},
+    "chidi": {"plantings": {"maize": "2027-04-01"}, "first_call": "2027-04-05", "done": ["maize-urea"]}
+    `
+
+  expect run_with(entries, ["--today", "2027-04-01", "--follow-up"], catalog) == 0
+  expect Stdout.out == `
+    bola: maize-plant, useful 2027-03-25 to 2027-04-01.
+    chidi: maize-plant, useful 2027-03-25 to 2027-04-01.
+    bola: maize-npk, useful 2027-04-08 to 2027-04-22.
+    chidi: maize-npk, useful 2027-04-08 to 2027-04-22.
+    bola: maize-urea, useful 2027-04-29 to 2027-05-13.
+
+    `
+}
+
+test "an unknown done tip gets its farmer refused, and one for an unplanted crop has no effect" {
+  catalog = `
+    {
+      "maize-weed": {"crop": "maize", "recording": "WEED", "from_day": 0, "to_day": 13},
+      "beans-sow": {"crop": "beans", "recording": "SOW", "from_day": 0, "to_day": 6},
+      "maize-stake": {"crop": "maize", "recording": "STAKE", "from_day": 7, "to_day": 20, "after": ["beans-sow"]}
+    }
+    `
+  entries = `
+    "amina": {"plantings": {"maize": "2027-04-01"}, "first_call": "2027-04-05", "done": ["maize-wed"]},
+    "bola": {"plantings": {"maize": "2027-04-01"}, "first_call": "2027-04-05", "done": ["beans-sow"]}
+    `
+
+  expect run_with(entries, ["--today", "2027-04-05"], catalog) == 1
+  expect Stdout.out == `
+    bola: CS1;2027-04-05;WEED
+      2027-04-05  planned  WEED  maize-weed
+      Left out: maize-stake, useful 2027-04-08 to 2027-04-21.
+        It has to come after beans-sow, which is for a crop that this farmer hasn't planted.
+
+    `
+  expect Log.lines[0].contains("maize-wed")
+}
+
+test "a done list that's only a string is a wrong file" {
+  entries = `
+    "amina": {"plantings": {"maize": "2027-04-01"}, "first_call": "2027-04-05"},
+    "bola": {"plantings": {"maize": "2027-04-01"}, "first_call": "2027-04-05", "done": "maize-plant"}
+    `
+
+  expect run_with(entries, ["--today", "2027-04-05"], maize_steps) == 2
+  expect Stdout.out == ""
+}
