@@ -2,13 +2,14 @@
 """Runs the built program through a season for many farmers, and checks its strings in Python.
 
 The schedules are written, ten weeks of calls are made, every planting date is corrected, and the
-schedules are written again. Then a crowded season is planned with priorities. Give a number of farmers
-as the argument to try another size.
+schedules are written again. Then a crowded season is planned with priorities, and again with done tips.
+Give a number of farmers as the argument to try another size.
 """
 
 import json
 import os
 import random
+import re
 import subprocess
 import sys
 import time
@@ -66,7 +67,7 @@ def run(tips, farmers, today):
     print(f"{len(farmers)} farmers, {len(tips)} tips: {time.monotonic() - began:.1f} s")
     assert list(reports) == list(farmers)
     for name, farmer in farmers.items():
-        check(tips, farmer["plantings"], reports[name], today)
+        check(tips, farmer["plantings"], farmer.get("done", []), reports[name], today)
     return reports
 
 
@@ -75,12 +76,16 @@ def chain_behind(tips, id):
     return set(tips[id]["after"]).union(*(chain_behind(tips, earlier) for earlier in tips[id]["after"]))
 
 
-def check(tips, plantings, report, today):
+def check(tips, plantings, marked, report, today):
     schedule = read_schedule(report["schedule"])
     played = {days_after(schedule.first_call, 7 * week): call for week, call in enumerate(schedule.slots) if call}
     assert [call["date"] for call in report["calls"]] == [str(day) for day in played]
     scheduled = [(id, date.fromisoformat(call["date"])) for call in report["calls"] for id in call["tips"]]
-    listed = [id for id, _ in scheduled] + [omitted["tip"] for omitted in report["omitted"]]
+    done = [id for id, tip in tips.items() if id in marked and tip["crop"] in plantings]
+    assert report.get("done") == (done or None)
+    assert all(call["tips"] for call in report["calls"] if call["status"] == "planned")
+    assert not any(word in done for omitted in report["omitted"] for word in re.findall(r"[\w-]+", omitted["why"]))
+    listed = [id for id, _ in scheduled] + done + [omitted["tip"] for omitted in report["omitted"]]
     assert sorted(listed) == sorted(id for id, tip in tips.items() if tip["crop"] in plantings)
 
     days = dict(scheduled)
@@ -93,7 +98,7 @@ def check(tips, plantings, report, today):
         for earlier in tip["after"]:
             if earlier in days:
                 assert days[earlier] < day
-            else:
+            elif earlier not in done:
                 needed = tips[earlier]
                 opens, closes = (days_after(plantings[needed["crop"]], needed[end]) for end in ("from_day", "to_day"))
                 heard = [when for when, call in played.items() if call == Call(needed["recording"], made=True)]
@@ -129,19 +134,25 @@ def check_priorities(tips, farmer, report, today):
     """Checks that no tip of a new farmer is left out for less important advice."""
     rank = {id: PRIORITIES.index(farmer["priorities"].get(id, tip["priority"])) for id, tip in tips.items()}
     days = {id: date.fromisoformat(call["date"]) for call in report["calls"] for id in call["tips"]}
-    for omitted in report["omitted"]:
-        id = omitted["tip"]
+    done = report.get("done", [])
+    left_out = {omitted["tip"]: omitted for omitted in report["omitted"]}
+    for id, omitted in left_out.items():
         assert omitted.get("priority", "normal") == PRIORITIES[rank[id]]
         important = [other for other in days if rank[other] >= rank[id]]
-        well_used = {days[used] for other in important for used in {other} | chain_behind(tips, other)}
+        well_used = {days[used] for other in important for used in {other} | chain_behind(tips, other) if used in days}
+        behind = chain_behind(tips, id)
         for week in range(70):
             day = days_after(farmer["first_call"], 7 * week)
-            is_in_order = all(days.get(earlier, date.max) < day for earlier in tips[id]["after"])
+            is_in_order = (
+                all(earlier in days or earlier in done for earlier in tips[id]["after"])
+                and all(days[earlier] < day for earlier in behind if earlier in days)
+                and all(left_out[earlier]["useful_to"] < str(day) for earlier in behind if earlier in left_out)
+            )
             if day >= today and omitted["useful_from"] <= str(day) <= omitted["useful_to"] and is_in_order:
                 assert day in well_used
 
 
-def test_priorities(farmer_count):
+def test_priorities(farmer_count, done_count):
     tips = make_tips()
     for tip in tips.values():
         tip["to_day"] += rng.randrange(30)
@@ -149,6 +160,8 @@ def test_priorities(farmer_count):
     farmers = {f"farmer-{n}": make_farmer() for n in range(farmer_count)}
     for farmer in farmers.values():
         farmer["priorities"] = {id: rng.choice(PRIORITIES) for id in rng.sample(list(tips), 10)}
+        if done_count:
+            farmer["done"] = rng.choices(list(tips), k=done_count)
 
     today = days_after(START, 35)
     reports = run(tips, farmers, today)
@@ -185,4 +198,5 @@ def test_against_the_old_writer():
 test_against_the_old_writer()
 farmer_count = int(sys.argv[1]) if len(sys.argv) > 1 else 500
 test_season(farmer_count)
-test_priorities(farmer_count)
+test_priorities(farmer_count, done_count=0)
+test_priorities(farmer_count, done_count=10)
