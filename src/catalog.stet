@@ -170,6 +170,7 @@ pub fn Catalog.requests(
 ) -> Map<Name, Request> {
   claim if succeeds { @are_requests(result, plantings) }
   claim if succeeds { @have_priorities(result, priorities) }
+  claim if succeeds { are_marked(result, done) }
   claim if fails { rules.has_bad_planting(plantings, self) }
 
   for crop, _ in plantings {
@@ -184,6 +185,7 @@ pub fn Catalog.requests(
 
     invariant every seen, request in requests { @is_request(seen, request, plantings) }
     invariant @have_priorities(requests, priorities)
+    invariant are_marked(requests, done)
 
     planted = plantings.get(tip.crop) else continue
     priority = priorities.get(id) else tip.priority
@@ -212,6 +214,10 @@ pub spec fn Catalog.have_priorities(
   priorities: Map<Text, Priority>,
 ) -> Bool {
   every id, request in requests { rules.priority_of(id, self, priorities) == request.priority }
+}
+
+pub spec fn are_marked(requests: Map<Name, Request>, done: [Text]) -> Bool {
+  every id, request in requests { request.is_done == done.has(id) }
 }
 
 spec fn Catalog.is_request(self, id: Name, request: Request, plantings: Map<Name, Date>) -> Bool {

@@ -30,17 +30,21 @@ pub fn parse(source: [u8]) -> Map<Name, Farmer> { json.decode_strict<Map<Name, F
 pub data Refusal { why: Text }
 
 pub fn Farmer.advise(self, tips: Catalog, today: Date) -> Report {
-  // Every tip for a planted crop is shown either in a call or as omitted.
+  // Every tip for a planted crop is shown in just one way: in a call, as done or as omitted.
   claim if succeeds {
     every id, tip in tips.tips {
-      if @plantings.has(tip.crop) {
-        (any call in result.calls { call.tips.has(id) })
-          != (any omitted in result.omitted { omitted.tip == id })
-      }
+      if @plantings.has(tip.crop) { rules.ways_shown(id, result) == 1 }
     }
   }
 
-  // No tip is shown in two calls, or omitted twice.
+  // The tips that are shown as done are just the farmer's own, for the crops that they've planted.
+  claim if succeeds {
+    every id: Name {
+      result.done.has(id) == rules.is_done(id, tips, @plantings, @done)
+    }
+  }
+
+  // No tip is shown in two calls, or twice as done or omitted.
   claim if succeeds { rules.shows_no_tip_twice(result) }
 
   // Only tips for a planted crop are shown as omitted, each with its own window.
@@ -64,15 +68,16 @@ pub fn Farmer.advise(self, tips: Catalog, today: Date) -> Report {
     }
   }
 
-  // A tip comes in a later call than each one that it depends on. If that one is left out, the
-  // farmer has already heard its recording, and no call is left in which it could follow.
+  // A tip comes in a later call than each one that it depends on. If that one is left out, and
+  // not done, the farmer has already heard its recording, and no call is left in which it could
+  // follow.
   claim if succeeds {
     any OldReader.parse(text) returned now {
       text == result.schedule and every call in result.calls {
         day = call.date.day_number()
         every id in call.tips {
           tips.tips.get(id) is some(tip) and every earlier in tip.after {
-            rules.is_covered_before(earlier, day, now, result.calls, tips, @plantings, today)
+            rules.is_covered_before(earlier, day, now, result.calls, tips, @plantings, @done, today)
           }
         }
       }
@@ -85,7 +90,7 @@ pub fn Farmer.advise(self, tips: Catalog, today: Date) -> Report {
     every call in result.calls {
       every id in call.tips {
         tips.tips.get(id) is some(tip) and every earlier in tip.after {
-          not rules.is_skipped(earlier, result.calls, tips, @plantings)
+          not rules.is_skipped(earlier, result.calls, tips, @plantings, @done)
         }
       }
     }
@@ -130,7 +135,21 @@ pub fn Farmer.advise(self, tips: Catalog, today: Date) -> Report {
     any OldReader.parse(text) returned now {
       text == result.schedule and every omitted in result.omitted {
         every week: Week {
-          not rules.could_carry(now, week, omitted.tip, result.calls, tips, @plantings, today)
+          not rules.could_carry(
+            now, week, omitted.tip, result.calls, tips, @plantings, @done, today,
+          )
+        }
+      }
+    }
+  }
+
+  // A farmer who has done every step behind a tip loses it only for want of a call, however late
+  // they joined.
+  claim if succeeds {
+    any OldReader.parse(text) returned now {
+      text == result.schedule and every omitted in result.omitted {
+        if rules.follows_only_done_tips(omitted.tip, tips, @plantings, @done) {
+          rules.has_no_free_call(omitted, now, today)
         }
       }
     }
@@ -147,7 +166,7 @@ pub fn Farmer.advise(self, tips: Catalog, today: Date) -> Report {
   claim if succeeds {
     any OldReader.parse(text) returned now {
       text == result.schedule
-        and rules.respects_priority(result, now, tips, @plantings, @priorities, today)
+        and rules.respects_priority(result, now, tips, @plantings, @done, @priorities, today)
     }
   }
 
@@ -173,10 +192,13 @@ pub fn Farmer.advise(self, tips: Catalog, today: Date) -> Report {
     }
   }
 
-  // No call to come is there without a tip, which would get it past the rules about tips.
+  // Every call to come is for some tip that isn't done. One without a tip would get past the rules
+  // about tips.
   claim if succeeds {
     every call in result.calls {
-      if call.status is :planned { not call.tips.is_empty() }
+      if call.status is :planned {
+        not call.tips.is_empty() and every id in call.tips { not @done.has(id) }
+      }
     }
   }
 
@@ -206,6 +228,7 @@ pub fn Farmer.advise(self, tips: Catalog, today: Date) -> Report {
     (@schedule is none) == (@first_call is none)
       or rules.has_bad_planting(@plantings, tips)
       or rules.names_unknown_tip(@priorities, tips)
+      or rules.marks_unknown_tip(@done, tips)
       or OldReader.parse failed _
       or Schedule.write failed _
       or any OldReader.parse(text) returned was {
@@ -215,6 +238,9 @@ pub fn Farmer.advise(self, tips: Catalog, today: Date) -> Report {
 
   // A misspelled tip doesn't quietly lose the priority that it was meant to have.
   claim if rules.names_unknown_tip(@priorities, tips) { fails }
+
+  // Nor does a misspelled done tip quietly cost the farmer the ones that depend on it.
+  claim if rules.marks_unknown_tip(@done, tips) { fails }
 
   for id, _ in @priorities {
     if not tips.tips.has(id) {
@@ -251,12 +277,13 @@ pub fn Farmer.advise(self, tips: Catalog, today: Date) -> Report {
   }
 
   proof shown_as_written(calendar.plan, shown.calls, today)
-  proof shown_as_requested(calendar.plan, shown.calls, tips, @plantings)
-  proof shown_in_order(calendar.plan, shown.calls, tips, @plantings, today)
-  proof none_is_skipped(calendar.plan, shown.calls, tips, @plantings, today)
-  proof shown_after_prerequisites(calendar.plan, shown.calls, tips, @plantings)
-  proof no_room_is_shown(calendar, shown.calls, tips, @plantings, today)
-  proof calls_are_well_used(calendar, shown, tips, @plantings, @priorities, today)
+  proof shown_as_requested(calendar.plan, shown.calls, tips, @plantings, @done)
+  proof shown_in_order(calendar.plan, shown.calls, tips, @plantings, @done, today)
+  proof none_is_skipped(calendar.plan, shown.calls, tips, @plantings, @done, today)
+  proof shown_after_prerequisites(calendar.plan, shown.calls, tips, @plantings, @done)
+  proof no_room_is_shown(calendar, shown.calls, tips, @plantings, @done, today)
+  proof done_tips_hold_nothing_up(calendar, shown, tips, @plantings, @done, today)
+  proof calls_are_well_used(calendar, shown, tips, @plantings, @done, @priorities, today)
   shown
 }
 

@@ -42,14 +42,12 @@ pub fn Report.new(calendar: Calendar) -> Report {
     }
   }
 
-  // Every requested tip is shown either in a call or as omitted.
+  // Every requested tip is shown in just one way.
   claim if succeeds {
-    every id, _ in calendar.plan.requests {
-      (any call in result.calls { call.tips.has(id) })
-        != (any omitted in result.omitted { omitted.tip == id })
-    }
+    every id, _ in calendar.plan.requests { rules.ways_shown(id, result) == 1 }
   }
 
+  claim if succeeds { shows_done(result.done, calendar.plan) }
   claim if succeeds { rules.shows_no_tip_twice(result) }
   claim if succeeds { shows_omissions(result.omitted, calendar.plan) }
   claim if succeeds { shows_calls(result.calls, calendar.plan) }
@@ -128,15 +126,26 @@ fn calls_in(plan: Plan) -> List<Call> {
   calls
 }
 
+spec fn shows_done(done: [Name], plan: Plan) -> Bool {
+  (every id in done { plan.requests.has(id) })
+    and every id, tip in plan.requests { done.has(id) == tip.is_done }
+}
+
 fn done_in(plan: Plan) -> List<Name> {
+  claim shows_done(result, plan)
+  claim every later, id in result {
+    every earlier in 0..later { result[earlier] != id }
+  }
+
   plan.requests.keys().filter(id => plan.requests[id].is_done)
 }
 
-// Each is a requested tip that the plan has no week for, with its window and priority.
+// Each is a requested tip that isn't done and has no week, with its window and priority.
 pub spec fn shows_omissions(omissions: [Omission], plan: Plan) -> Bool {
   every omitted in omissions {
     not plan.weeks.has(omitted.tip)
       and plan.requests.get(omitted.tip) is some(tip)
+      and not tip.is_done
       and omitted.useful_from.day_number() == tip.opens
       and omitted.useful_to.day_number() == tip.closes
       and omitted.priority == tip.priority

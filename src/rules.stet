@@ -3,7 +3,7 @@
 // Schedule's methods, or one slip there would change both the code and its claims.
 import time { Date }
 import ./catalog { Catalog, Name, Priority, Tip }
-import ./report { Call, Report }
+import ./report { Call, Omission, Report }
 import ./schedule { Recording, Schedule, Slot, Week }
 
 pub spec fn day_of_slot(schedule: Schedule, week: Int) -> Int {
@@ -69,11 +69,33 @@ pub spec fn is_in_date_order(calls: [Call]) -> Bool {
   }
 }
 
-// The tip is in no call, and any made call with its recording was for other tips, and came before
-// this one's window had closed.
-pub spec fn is_skipped(id: Name, calls: [Call], tips: Catalog, plantings: Map<Name, Date>) -> Bool {
+// The farmer's list names the tip, and they've planted its crop.
+pub spec fn is_done(id: Name, tips: Catalog, plantings: Map<Name, Date>, done: [Text]) -> Bool {
+  done.has(id) and tips.tips.get(id) is some(tip) and plantings.has(tip.crop)
+}
+
+// Every tip that this one depends on, directly or through others, is done.
+pub spec fn follows_only_done_tips(
+  id: Name,
+  tips: Catalog,
+  plantings: Map<Name, Date>,
+  done: [Text],
+) -> Bool {
+  tips.prerequisites.get(id) is some(list)
+    and every earlier in list { is_done(earlier, tips, plantings, done) }
+}
+
+// The tip isn't done or in a call, and any made call with its recording was for other tips, and
+// came before this one's window had closed.
+pub spec fn is_skipped(
+  id: Name,
+  calls: [Call],
+  tips: Catalog,
+  plantings: Map<Name, Date>,
+  done: [Text],
+) -> Bool {
   if tips.tips.get(id) is some(tip) and plantings.get(tip.crop) is some(planted) {
-    every call in calls {
+    not done.has(id) and every call in calls {
       not call.tips.has(id)
         and if call.status is :made and call.recording == tip.recording {
           not call.tips.is_empty() and call.date.day_number() <= planted.day_number() + tip.to_day
@@ -111,10 +133,13 @@ pub spec fn is_covered_before(
   calls: [Call],
   tips: Catalog,
   plantings: Map<Name, Date>,
+  done: [Text],
   today: Date,
 ) -> Bool {
   if any call in calls { call.tips.has(id) } {
     any call in calls { call.tips.has(id) and call.date.day_number() < day }
+  } else if is_done(id, tips, plantings, done) {
+    true
   } else {
     tips.tips.get(id) is some(tip)
       and plantings.get(tip.crop) is some(planted)
@@ -146,7 +171,7 @@ pub spec fn is_another_due(
   }
 }
 
-// The tip was played before that day, or can't be played from then on.
+// The tip is done, was played before that day, or can't be played from then on.
 pub spec fn is_over_before(
   id: Name,
   day: Int,
@@ -154,10 +179,12 @@ pub spec fn is_over_before(
   calls: [Call],
   tips: Catalog,
   plantings: Map<Name, Date>,
+  done: [Text],
   today: Date,
 ) -> Bool {
   if tips.tips.get(id) is some(tip) and plantings.get(tip.crop) is some(planted) {
-    not has_call_left(tip, planted, day, schedule, today)
+    done.has(id)
+      or not has_call_left(tip, planted, day, schedule, today)
       or any call in calls { call.tips.has(id) and call.date.day_number() < day }
   } else {
     true
@@ -181,11 +208,12 @@ pub spec fn could_carry(
   calls: [Call],
   tips: Catalog,
   plantings: Map<Name, Date>,
+  done: [Text],
   today: Date,
 ) -> Bool {
   tips.tips.get(id) is some(tip)
     and is_free_for(tip.recording, schedule, week, today)
-    and could_use(schedule, week, id, calls, tips, plantings, today)
+    and could_use(schedule, week, id, calls, tips, plantings, done, today)
 }
 
 // Says whether the tip's window and its order would let it go in that week.
@@ -196,6 +224,7 @@ pub spec fn could_use(
   calls: [Call],
   tips: Catalog,
   plantings: Map<Name, Date>,
+  done: [Text],
   today: Date,
 ) -> Bool {
   day = day_of_slot(schedule, week)
@@ -203,17 +232,28 @@ pub spec fn could_use(
     and plantings.get(tip.crop) is some(planted)
     and tip.from_day <= day - planted.day_number() <= tip.to_day
     and every earlier in tip.after {
-      is_covered_before(earlier, day, schedule, calls, tips, plantings, today)
+      is_covered_before(earlier, day, schedule, calls, tips, plantings, done, today)
     }
     and if tips.prerequisites.get(id) is some(list) {
       every earlier in list {
-        is_over_before(earlier, day, schedule, calls, tips, plantings, today)
+        is_over_before(earlier, day, schedule, calls, tips, plantings, done, today)
       }
     }
 }
 
 pub spec fn is_to_come(schedule: Schedule, week: Week, today: Date) -> Bool {
   day_of_slot(schedule, week) >= today.day_number() and slot_in(schedule, week) is not :made(_)
+}
+
+// Each call to come in the left-out tip's window is taken.
+pub spec fn has_no_free_call(omitted: Omission, schedule: Schedule, today: Date) -> Bool {
+  every week: Week {
+    day = day_of_slot(schedule, week)
+    if is_to_come(schedule, week, today)
+        and omitted.useful_from.day_number() <= day <= omitted.useful_to.day_number() {
+      slot_in(schedule, week) is :planned(_)
+    }
+  }
 }
 
 // The farmer's own priority for the tip, or else the one in TIPS.
@@ -254,13 +294,14 @@ pub spec fn respects_priority(
   schedule: Schedule,
   tips: Catalog,
   plantings: Map<Name, Date>,
+  done: [Text],
   priorities: Map<Text, Priority>,
   today: Date,
 ) -> Bool {
   every omitted in report.omitted {
     every week: Week {
       if is_to_come(schedule, week, today)
-          and could_use(schedule, week, omitted.tip, report.calls, tips, plantings, today) {
+          and could_use(schedule, week, omitted.tip, report.calls, tips, plantings, done, today) {
         is_used_for(omitted.priority, day_of_slot(schedule, week), report.calls, tips, priorities)
       }
     }
@@ -292,6 +333,15 @@ pub spec fn has_high_advice(calls: [Call], tips: Catalog, priorities: Map<Text, 
   }
 }
 
+// Counts which of the three the tip is shown as: beside a call, as done, or as left out.
+pub spec fn ways_shown(id: Name, report: Report) -> Int {
+  is_called = any call in report.calls { call.tips.has(id) }
+  is_left_out = any omitted in report.omitted { omitted.tip == id }
+  (if is_called { 1 } else { 0 })
+    + (if report.done.has(id) { 1 } else { 0 })
+    + (if is_left_out { 1 } else { 0 })
+}
+
 pub spec fn shows_no_tip_twice(report: Report) -> Bool {
   (every later, call in report.calls {
     every earlier in 0..later {
@@ -300,6 +350,9 @@ pub spec fn shows_no_tip_twice(report: Report) -> Bool {
   })
     and every later, omitted in report.omitted {
       every earlier in 0..later { report.omitted[earlier].tip != omitted.tip }
+    }
+    and every later, id in report.done {
+      every earlier in 0..later { report.done[earlier] != id }
     }
 }
 
@@ -318,6 +371,10 @@ pub spec fn has_bad_planting(plantings: Map<Name, Date>, tips: Catalog) -> Bool 
 
 pub spec fn names_unknown_tip(priorities: Map<Text, Priority>, tips: Catalog) -> Bool {
   any id, _ in priorities { not tips.tips.has(id) }
+}
+
+pub spec fn marks_unknown_tip(done: [Text], tips: Catalog) -> Bool {
+  any id in done { not tips.tips.has(id) }
 }
 
 pub spec fn has_call_made_after(schedule: Schedule, today: Date) -> Bool {

@@ -1,9 +1,17 @@
 // Lemmas that carry a plan's rules over to the report that shows it.
 part of farmers
 
-// The plan is for these tips and plantings, and the calls show it.
-spec fn is_shown(plan: Plan, calls: [Call], tips: Catalog, plantings: Map<Name, Date>) -> Bool {
-  tips.are_requests(plan.requests, plantings) and report.shows_calls(calls, plan)
+// The plan is for these tips, plantings and done tips, and the calls show it.
+spec fn is_shown(
+  plan: Plan,
+  calls: [Call],
+  tips: Catalog,
+  plantings: Map<Name, Date>,
+  done: [Text],
+) -> Bool {
+  tips.are_requests(plan.requests, plantings)
+    and catalog.are_marked(plan.requests, done)
+    and report.shows_calls(calls, plan)
 }
 
 spec fn is_open_from(plan: Plan, today: Date) -> Bool {
@@ -28,8 +36,14 @@ proof fn shown_as_written(plan: Plan, calls: [Call], today: Date) {
   claim rules.are_calls_of(calls, plan.schedule, today)
 }
 
-proof fn shown_as_requested(plan: Plan, calls: [Call], tips: Catalog, plantings: Map<Name, Date>) {
-  require is_shown(plan, calls, tips, plantings)
+proof fn shown_as_requested(
+  plan: Plan,
+  calls: [Call],
+  tips: Catalog,
+  plantings: Map<Name, Date>,
+  done: [Text],
+) {
+  require is_shown(plan, calls, tips, plantings, done)
   claim every call in calls {
     every id in call.tips {
       tips.tips.get(id) is some(tip)
@@ -37,6 +51,7 @@ proof fn shown_as_requested(plan: Plan, calls: [Call], tips: Catalog, plantings:
         and tip.from_day <= time.days_between(planted, call.date) <= tip.to_day
         and call.recording == tip.recording
         and call.status != :missed
+        and not done.has(id)
     }
   } by {
     shown_where_placed(plan, calls, id)
@@ -79,11 +94,12 @@ proof fn done_is_covered(
   calls: [Call],
   tips: Catalog,
   plantings: Map<Name, Date>,
+  done: [Text],
   today: Date,
   id: Name,
   week: Week,
 ) {
-  require is_shown(plan, calls, tips, plantings) and is_open_from(plan, today)
+  require is_shown(plan, calls, tips, plantings, done) and is_open_from(plan, today)
   claim plan.is_done_before(id, week) == rules.is_covered_before(
     id,
     plan.schedule.day(week),
@@ -91,6 +107,7 @@ proof fn done_is_covered(
     calls,
     tips,
     plantings,
+    done,
     today,
   )
 
@@ -122,9 +139,10 @@ proof fn shown_in_order(
   calls: [Call],
   tips: Catalog,
   plantings: Map<Name, Date>,
+  done: [Text],
   today: Date,
 ) {
-  require is_shown(plan, calls, tips, plantings) and is_open_from(plan, today)
+  require is_shown(plan, calls, tips, plantings, done) and is_open_from(plan, today)
   claim every call in calls {
     every id in call.tips {
       tips.tips.get(id) is some(tip) and every earlier in tip.after {
@@ -135,6 +153,7 @@ proof fn shown_in_order(
           calls,
           tips,
           plantings,
+          done,
           today,
         )
       }
@@ -150,11 +169,12 @@ proof fn shown_in_order(
         calls,
         tips,
         plantings,
+        done,
         today,
       )
     }
   } by {
-    done_is_covered(plan, calls, tips, plantings, today, earlier, week)
+    done_is_covered(plan, calls, tips, plantings, done, today, earlier, week)
   }
 }
 
@@ -163,25 +183,28 @@ proof fn none_is_skipped(
   calls: [Call],
   tips: Catalog,
   plantings: Map<Name, Date>,
+  done: [Text],
   today: Date,
 ) {
-  require is_shown(plan, calls, tips, plantings) and is_open_from(plan, today)
+  require is_shown(plan, calls, tips, plantings, done) and is_open_from(plan, today)
   claim every call in calls {
     every id in call.tips {
-      tips.tips.get(id) is some(tip)
-        and every earlier in tip.after { not rules.is_skipped(earlier, calls, tips, plantings) }
+      tips.tips.get(id) is some(tip) and every earlier in tip.after {
+        not rules.is_skipped(earlier, calls, tips, plantings, done)
+      }
     }
   } by {
     shown_where_placed(plan, calls, id)
     prove every earlier in plan.requests[id].after {
-      not rules.is_skipped(earlier, calls, tips, plantings)
+      not rules.is_skipped(earlier, calls, tips, plantings, done)
     } by {
-      done_is_covered(plan, calls, tips, plantings, today, earlier, plan.weeks[id])
+      done_is_covered(plan, calls, tips, plantings, done, today, earlier, plan.weeks[id])
       covered_is_not_skipped(
         plan,
         calls,
         tips,
         plantings,
+        done,
         today,
         earlier,
         plan.schedule.day(plan.weeks[id]),
@@ -195,16 +218,17 @@ proof fn covered_is_not_skipped(
   calls: [Call],
   tips: Catalog,
   plantings: Map<Name, Date>,
+  done: [Text],
   today: Date,
   id: Name,
   day: Int,
 ) {
-  require is_shown(plan, calls, tips, plantings)
-  claim if rules.is_covered_before(id, day, plan.schedule, calls, tips, plantings, today) {
-    not rules.is_skipped(id, calls, tips, plantings)
+  require is_shown(plan, calls, tips, plantings, done)
+  claim if rules.is_covered_before(id, day, plan.schedule, calls, tips, plantings, done, today) {
+    not rules.is_skipped(id, calls, tips, plantings, done)
   }
 
-  shown_as_requested(plan, calls, tips, plantings)
+  shown_as_requested(plan, calls, tips, plantings, done)
   prove every call in calls { call.tips.is_empty() or call.tips.has(call.tips[0]) }
 }
 
@@ -213,8 +237,9 @@ proof fn shown_after_prerequisites(
   calls: [Call],
   tips: Catalog,
   plantings: Map<Name, Date>,
+  done: [Text],
 ) {
-  require is_shown(plan, calls, tips, plantings)
+  require is_shown(plan, calls, tips, plantings, done)
   claim every call in calls {
     every id in call.tips {
       tips.prerequisites.get(id) is some(list) and every earlier in list {
@@ -231,7 +256,17 @@ proof fn shown_after_prerequisites(
       }
     } by {
       shown_where_placed(plan, calls, earlier)
+      placed_in_order(plan, earlier, id)
     }
+  }
+}
+
+proof fn placed_in_order(plan: Plan, earlier: Name, id: Name) {
+  require plan.weeks.has(id) and plan.requests[id].prerequisites.has(earlier)
+  claim if plan.weeks.get(earlier) is some(placed) { placed < plan.weeks[id] }
+
+  if plan.weeks.get(earlier) is some(placed) and placed >= plan.weeks[id] {
+    prove could_follow(plan.requests[earlier], placed, plan.recorded, plan.first_open)
   }
 }
 
@@ -240,19 +275,61 @@ proof fn no_room_is_shown(
   calls: [Call],
   tips: Catalog,
   plantings: Map<Name, Date>,
+  done: [Text],
   today: Date,
 ) {
   spec plan = calendar.plan
 
-  require is_shown(plan, calls, tips, plantings) and is_open_from(plan, today)
+  require is_shown(plan, calls, tips, plantings, done) and is_open_from(plan, today)
 
   claim every id, _ in calendar.omitted {
     every week: Week {
-      not rules.could_carry(plan.schedule, week, id, calls, tips, plantings, today)
+      not rules.could_carry(plan.schedule, week, id, calls, tips, plantings, done, today)
     }
   } by {
-    usable_is_not_awaited(plan, calls, tips, plantings, today, id, week)
+    usable_is_not_awaited(plan, calls, tips, plantings, done, today, id, week)
     prove not plan.can_place(id, week)
+  }
+}
+
+proof fn done_tips_hold_nothing_up(
+  calendar: Calendar,
+  shown: Report,
+  tips: Catalog,
+  plantings: Map<Name, Date>,
+  done: [Text],
+  today: Date,
+) {
+  spec plan = calendar.plan
+
+  require is_shown(plan, shown.calls, tips, plantings, done) and is_open_from(plan, today)
+  require report.shows_omissions(shown.omitted, plan)
+
+  claim every omitted in shown.omitted {
+    if rules.follows_only_done_tips(omitted.tip, tips, plantings, done) {
+      rules.has_no_free_call(omitted, plan.schedule, today)
+    }
+  } by {
+    done_tips_are_not_awaited(plan, tips, plantings, done, omitted.tip)
+    prove every week: Week { not plan.can_place(omitted.tip, week) }
+  }
+}
+
+proof fn done_tips_are_not_awaited(
+  plan: Plan,
+  tips: Catalog,
+  plantings: Map<Name, Date>,
+  done: [Text],
+  id: Name,
+) {
+  require tips.are_requests(plan.requests, plantings) and catalog.are_marked(plan.requests, done)
+  require plan.requests.has(id)
+  claim if rules.follows_only_done_tips(id, tips, plantings, done) {
+    tip = plan.requests[id]
+    every week: Week {
+      (every earlier in tip.after { plan.is_done_before(earlier, week) })
+        and every earlier in tip.prerequisites { not plan.is_pending(earlier, week) }
+    }
   }
 }
 
@@ -261,16 +338,17 @@ proof fn pending_is_not_over(
   calls: [Call],
   tips: Catalog,
   plantings: Map<Name, Date>,
+  done: [Text],
   today: Date,
   id: Name,
   week: Week,
 ) {
   spec day = plan.schedule.day(week)
 
-  require is_shown(plan, calls, tips, plantings) and is_open_from(plan, today)
+  require is_shown(plan, calls, tips, plantings, done) and is_open_from(plan, today)
 
   claim plan.is_pending(id, week)
-    != rules.is_over_before(id, day, plan.schedule, calls, tips, plantings, today)
+    != rules.is_over_before(id, day, plan.schedule, calls, tips, plantings, done, today)
 
   shown_where_placed(plan, calls, id)
   same_calls_left(plan, tips, plantings, today, id, week)
@@ -285,13 +363,14 @@ proof fn usable_is_not_awaited(
   calls: [Call],
   tips: Catalog,
   plantings: Map<Name, Date>,
+  done: [Text],
   today: Date,
   id: Name,
   week: Week,
 ) {
-  require is_shown(plan, calls, tips, plantings) and is_open_from(plan, today)
+  require is_shown(plan, calls, tips, plantings, done) and is_open_from(plan, today)
   require plan.requests.has(id)
-  claim if rules.could_use(plan.schedule, week, id, calls, tips, plantings, today) {
+  claim if rules.could_use(plan.schedule, week, id, calls, tips, plantings, done, today) {
     tip = plan.requests[id]
     tip.opens <= plan.schedule.day(week) <= tip.closes
       and (every earlier in tip.after { plan.is_done_before(earlier, week) })
@@ -306,10 +385,11 @@ proof fn usable_is_not_awaited(
       calls,
       tips,
       plantings,
+      done,
       today,
     )
   } by {
-    done_is_covered(plan, calls, tips, plantings, today, earlier, week)
+    done_is_covered(plan, calls, tips, plantings, done, today, earlier, week)
   }
 
   prove every earlier in plan.requests[id].prerequisites {
@@ -320,10 +400,11 @@ proof fn usable_is_not_awaited(
       calls,
       tips,
       plantings,
+      done,
       today,
     )
   } by {
-    pending_is_not_over(plan, calls, tips, plantings, today, earlier, week)
+    pending_is_not_over(plan, calls, tips, plantings, done, today, earlier, week)
   }
 }
 
@@ -333,11 +414,13 @@ proof fn kept_call_is_used(
   calls: [Call],
   tips: Catalog,
   plantings: Map<Name, Date>,
+  done: [Text],
   priorities: Map<Text, Priority>,
   week: Week,
   least: Priority,
 ) {
-  require is_shown(plan, calls, tips, plantings) and tips.have_priorities(plan.requests, priorities)
+  require is_shown(plan, calls, tips, plantings, done)
+    and tips.have_priorities(plan.requests, priorities)
   claim if plan.carries(week, least) or not plan.tips_needing(week, least).is_empty() {
     rules.is_used_for(least, plan.schedule.day(week), calls, tips, priorities)
   }
@@ -364,17 +447,18 @@ proof fn calls_are_well_used(
   shown: Report,
   tips: Catalog,
   plantings: Map<Name, Date>,
+  done: [Text],
   priorities: Map<Text, Priority>,
   today: Date,
 ) {
   spec plan = calendar.plan
   spec calls = shown.calls
 
-  require is_shown(plan, calls, tips, plantings) and is_open_from(plan, today)
+  require is_shown(plan, calls, tips, plantings, done) and is_open_from(plan, today)
   require tips.have_priorities(plan.requests, priorities)
   require report.shows_omissions(shown.omitted, plan)
 
-  claim rules.respects_priority(shown, plan.schedule, tips, plantings, priorities, today)
+  claim rules.respects_priority(shown, plan.schedule, tips, plantings, done, priorities, today)
   claim if rules.passes_over_high_tip(shown, plan.schedule, tips, today) {
     rules.has_high_advice(calls, tips, priorities)
   }
@@ -382,13 +466,15 @@ proof fn calls_are_well_used(
   prove every omitted in shown.omitted {
     every week: Week {
       if rules.is_to_come(plan.schedule, week, today)
-          and rules.could_use(plan.schedule, week, omitted.tip, calls, tips, plantings, today) {
+          and rules.could_use(
+            plan.schedule, week, omitted.tip, calls, tips, plantings, done, today,
+          ) {
         rules.is_used_for(omitted.priority, plan.schedule.day(week), calls, tips, priorities)
       }
     }
   } by {
-    usable_is_not_awaited(plan, calls, tips, plantings, today, omitted.tip, week)
-    kept_call_is_used(plan, calls, tips, plantings, priorities, week, omitted.priority)
+    usable_is_not_awaited(plan, calls, tips, plantings, done, today, omitted.tip, week)
+    kept_call_is_used(plan, calls, tips, plantings, done, priorities, week, omitted.priority)
     prove not plan.can_displace(plan.requests[omitted.tip], week)
   }
 
@@ -404,7 +490,7 @@ proof fn calls_are_well_used(
       }
     }
   } by {
-    prove rules.could_use(plan.schedule, week, omitted.tip, calls, tips, plantings, today)
+    prove rules.could_use(plan.schedule, week, omitted.tip, calls, tips, plantings, done, today)
     prove rules.is_used_for(omitted.priority, plan.schedule.day(week), calls, tips, priorities)
   }
 }
