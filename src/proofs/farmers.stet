@@ -255,7 +255,6 @@ proof fn shown_after_prerequisites(
         if other.tips.has(earlier) { other.date.day_number() < call.date.day_number() }
       }
     } by {
-      shown_where_placed(plan, calls, earlier)
       placed_in_order(plan, earlier, id)
     }
   }
@@ -264,10 +263,6 @@ proof fn shown_after_prerequisites(
 proof fn placed_in_order(plan: Plan, earlier: Name, id: Name) {
   require plan.weeks.has(id) and plan.requests[id].prerequisites.has(earlier)
   claim if plan.weeks.get(earlier) is some(placed) { placed < plan.weeks[id] }
-
-  if plan.weeks.get(earlier) is some(placed) and placed >= plan.weeks[id] {
-    prove could_follow(plan.requests[earlier], placed, plan.recorded, plan.first_open)
-  }
 }
 
 proof fn no_room_is_shown(
@@ -288,7 +283,6 @@ proof fn no_room_is_shown(
     }
   } by {
     usable_is_not_awaited(plan, calls, tips, plantings, done, today, id, week)
-    prove not plan.can_place(id, week)
   }
 }
 
@@ -491,6 +485,5 @@ proof fn calls_are_well_used(
     }
   } by {
     prove rules.could_use(plan.schedule, week, omitted.tip, calls, tips, plantings, done, today)
-    prove rules.is_used_for(omitted.priority, plan.schedule.day(week), calls, tips, priorities)
   }
 }
