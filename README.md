@@ -38,6 +38,12 @@ bola: CS1;2027-03-29;-,MAIZE_PLANT*,NPK*,WEED,-,UREA
 
 **FARMERS** gives each farmer their `plantings`, and either their current `schedule` or, if they're new, the date of their `first_call`. To correct a planting date, change it and run again. `priorities`, such as `{"maize-armyworm": "high"}`, replaces those tips' priorities for that farmer alone.
 
+**`done`** in a farmer's entry, such as `["maize-seed", "maize-plant"]`, marks those tips as done for that farmer alone, as when they join after planting or get the advice on a visit. A done tip gets no call, and the tips that depend on it go ahead without it. Only the tips named are done, so those later tips still wait for any behind it that could yet be played. One for a crop that the farmer hasn't planted has no effect. Done tips are named only in this line, after the calls, or in JSON in a list called `done`, which is absent if there are none:
+
+```
+  Done: maize-seed, maize-plant.
+```
+
 **The best plan** has the most high tips, then the most normal ones, then the most low ones, and then the fewest calls and the earliest advice. Priority never bends a window or the order. A left-out tip shows its priority unless that's normal, and its reason explains any call that went to less important tips:
 
 ```
@@ -65,14 +71,15 @@ The proofs start from the tips, one farmer's entry and today's date, once the fi
 
 For every farmer who gets a schedule:
 - **The report shows the string's calls,** each once and in order, with its slot's date and recording, and rightly as made, missed or planned.
-- **Windows.** A tip's call is inside its window, plays its recording and wasn't missed. Every call to come is for at least one tip.
-- **Order.** A tip is in a later call than each scheduled one that it depends on, directly or through others. If one that it lists in `after` is left out, the farmer has already heard that recording, and its window has no later call that's still to come or that played it. A call that's shown for another tip counts as hearing it only if it came after the window.
-- **Nothing goes missing.** Every tip for a planted crop is either in one call or listed once as omitted, with the right window. No other tip is shown. No two of the tips' crops differ only in case, spaces at the ends or how an accent is encoded.
-- **No room is wasted.** A tip is left out only if no call could carry it as the schedule stands. Each week of its window is past without its recording having been heard, plays another recording, or still has to wait for a tip that it depends on.
+- **Windows.** A tip's call is inside its window, plays its recording and wasn't missed. Every call to come is for at least one tip, and no call is shown for a done one.
+- **Order.** A tip is in a later call than each scheduled one that it depends on, directly or through others, even through a done one. If one that it lists in `after` is left out, the farmer has already heard that recording, and its window has no later call that's still to come or that played it. A call that's shown for another tip counts as hearing it only if it came after the window.
+- **Nothing goes missing.** Every tip for a planted crop is shown just once: in a call, as done, or as omitted, with the right window. No other tip is shown. No two of the tips' crops differ only in case, spaces at the ends or how an accent is encoded.
+- **Done tips.** The tips shown as done are exactly those in the farmer's list whose crops they've planted. So none of them is left out or on the follow-up list. If all that a tip depends on is done, it's left out only if every call to come in its window is taken.
+- **No room is wasted.** A tip is left out only if no call could carry it as the schedule stands. Each week of its window is past without its recording having been heard, plays another recording, or still has to wait for a tip that it depends on and that isn't done.
 - **No tip is left out for less important advice.** Each call to come that it could use, by its window and its order, carries a tip of at least its priority, or one that a scheduled tip of at least its priority depends on. A left-out tip has the farmer's own priority for it, or else the one in TIPS. The planner swaps tips until this holds, and it's only tested that the swapping ends.
 - **The past stays.** The first call's date, the calls that were made, and the missed and empty slots before today are all unchanged, and no other call is marked as made. A new farmer's string starts on their `first_call`, and has no made or missed call.
 
-A farmer is refused only for giving both or neither of `schedule` and `first_call`, a crop that has no tips, a priority for a tip that doesn't exist, a window outside the years 0 to 9999, a call marked as made after today, or a string that the old reader refuses or misreads.
+A farmer is refused only for giving both or neither of `schedule` and `first_call`, a crop that has no tips, a priority or a `done` entry for a tip that doesn't exist, a window outside the years 0 to 9999, a call marked as made after today, or a string that the old reader refuses or misreads.
 
 **The follow-up tips** for a farmer are exactly their report's left-out high tips whose window ends today or later, each once and with its window. Sorting the list loses and adds nothing, and orders it by last day. Those claims are in src/follow_up.stet.
 
@@ -81,7 +88,7 @@ A farmer is refused only for giving both or neither of `schedule` and `first_cal
 **Only tested:**
 - The Python, and that it accepts the strings that are written.
 - Reading the files, refusing tips that depend on each other in a circle, finding today's date, printing and the exit codes.
-- That the reasons are true, and name the right tip as needing a call. On 3,000 random farms, with and without priorities, and from the two files on, every word of the text, the JSON and the follow-up list is compared with a model's.
+- That the reasons are true, name no done tip, and name the right tip as needing a call, and that done tips are in the order of TIPS. On 3,000 random farms with and without priorities, and 6,000 with done tips too, and from the two files on, every word of the text, the JSON and the follow-up list is compared with a model's.
 - Gathering every farmer's follow-up tips into one list, and the order of those that end on the same day.
 - That a tip which was heard isn't repeated without cause.
 - That the plan is the best one. A model looks for a better one in seasons of up to 14 tips and 12 weeks, and of up to 8 tips with very long windows. In a year of about 80 tips, the plan only has to match one that's known to fit them all. Where the search meets its limit, below, it only has to fit every tip in seasons that have room for them.
