@@ -69,14 +69,16 @@ bola: CS1;2027-03-29;-,MAIZE_PLANT*,NPK*,WEED,-,UREA
 ## What's proved
 The proofs start from the tips, one farmer's entry and today's date, once the files have been read. They end at that farmer's report, before it's printed. What they say of a string is what the old reader reads in it. The claims are on `Farmer.advise` in src/farmers.stet, in the terms of src/rules.stet, which uses none of the planner's code.
 
+A tip "depends on" those in its `after`, and on all that they depend on, even through a done tip. A tip's call is the one that the report shows it beside. The farmer may also hear its recording at other times, as when a tip that shares it is due.
+
 For every farmer who gets a schedule:
 - **The report shows the string's calls,** each once and in order, with its slot's date and recording, and rightly as made, missed or planned.
 - **Windows.** A tip's call is inside its window, plays its recording and wasn't missed. Every call to come is for at least one tip, and no call is shown for a done one.
-- **Order.** A tip is in a later call than each scheduled one that it depends on, directly or through others, even through a done one. If one that it lists in `after` is left out, the farmer has already heard that recording, and its window has no later call that's still to come or that played it. A call that's shown for another tip counts as hearing it only if it came after the window.
+- **Order.** A tip is in a later call than each scheduled one that it depends on. It goes ahead of a left-out tip in its `after` only if the farmer has already heard that tip's recording, and no later call in that tip's window played it or still could. A call for another tip counts as hearing it only if that call came after the window.
 - **Nothing goes missing.** Every tip for a planted crop is shown just once: in a call, as done, or as omitted, with the right window. No other tip is shown. No two of the tips' crops differ only in case, spaces at the ends or how an accent is encoded.
 - **Done tips.** The tips shown as done are exactly those in the farmer's list whose crops they've planted. So none of them is left out or on the follow-up list. If all that a tip depends on is done, it's left out only if every call to come in its window is taken.
-- **No room is wasted.** A tip is left out only if no call could carry it as the schedule stands. Each week of its window is past without its recording having been heard, plays another recording, or still has to wait for a tip that it depends on and that isn't done.
-- **No tip is left out for less important advice.** Each call to come that it could use, by its window and its order, carries a tip of at least its priority, or one that a scheduled tip of at least its priority depends on. A left-out tip has the farmer's own priority for it, or else the one in TIPS. The planner swaps tips until this holds, and it's only tested that the swapping ends.
+- **No room is wasted.** A tip is left out only if no call could carry it without moving another. Each week of its window has passed without playing it, has another recording, or is ruled out by a tip that it depends on and that isn't done. That tip may itself be left out: one behind a done tip holds up the rest until its window has no call left, even if it can never be played.
+- **No tip is left out for less important advice.** Each call to come that it could use, by its window and its order, carries a tip of at least its priority, or one that a scheduled tip of at least its priority depends on. The priority is the farmer's own, or else the one in TIPS. This isn't proved of a tip that's lost because one that it depends on was left out or played too late, since it then has no call that it could use.
 - **The past stays.** The first call's date, the calls that were made, and the missed and empty slots before today are all unchanged, and no other call is marked as made. A new farmer's string starts on their `first_call`, and has no made or missed call.
 
 A farmer is refused only for giving both or neither of `schedule` and `first_call`, a crop that has no tips, a priority or a `done` entry for a tip that doesn't exist, a window outside the years 0 to 9999, a call marked as made after today, or a string that the old reader refuses or misreads.
@@ -87,10 +89,13 @@ A farmer is refused only for giving both or neither of `schedule` and `first_cal
 
 **Only tested:**
 - The Python, and that it accepts the strings that are written.
-- Reading the files, refusing tips that depend on each other in a circle, finding today's date, printing and the exit codes.
+- Reading the files, refusing a misspelled crop or tips that depend on each other in a circle, finding today's date, printing and the exit codes.
 - That the reasons are true, name no done tip, and name the right tip as needing a call, and that done tips are in the order of TIPS. On 3,000 random farms with and without priorities, and 6,000 with done tips too, and from the two files on, every word of the text, the JSON and the follow-up list is compared with a model's.
 - Gathering every farmer's follow-up tips into one list, and the order of those that end on the same day.
 - That a tip which was heard isn't repeated without cause.
-- That the plan is the best one. A model looks for a better one in seasons of up to 14 tips and 12 weeks, and of up to 8 tips with very long windows. In a year of about 80 tips, the plan only has to match one that's known to fit them all. Where the search meets its limit, below, it only has to fit every tip in seasons that have room for them.
+- That planning ends.
+- That the plan is the best one, where the search doesn't meet its limit. A model looks for a better one in seasons of up to 14 tips and 12 weeks, and of up to 8 tips with very long windows. In a year of about 80 tips, the plan is only compared with one that's known to fit them all.
 
-Where very many windows overlap, the search keeps only its 1,000 most promising drafts each week. If that leaves a tip out, and the farmer's tips aren't all of one priority, it searches again, favoring the important ones, and keeps the better plan. The rules above still hold, but a better plan may exist, such as one that fits a high tip by fitting a low one that it depends on. The report says so if it left a tip out, and `is_search_complete` is false in the JSON. Farmers with one to four crops of 15 tips each take 1 or 2 ms apiece, or about 6 ms with priorities and longer windows. How many meet that limit depends on the tips: from none to all, in generated sets.
+**The search has a limit.** Where many windows overlap, it keeps only its 1,000 most promising drafts each week. If that leaves a tip out, and the farmer's tips aren't all of one priority, it searches again, favoring the important ones, and keeps the better plan. The proved rules still hold, but a better plan may exist: even a high tip can be left out of a season that has room for every tip. `is_search_complete` is then false in the JSON, and the report says so if it left a tip out. The follow-up list doesn't say.
+
+In generated seasons of 15 tips a crop, farmers with two crops and windows of one to three weeks didn't meet the limit, and took 1 or 2 ms each. With three or four crops, priorities and windows of two to six weeks, all of them met it, and took 10 to 45 ms.
