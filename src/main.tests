@@ -714,3 +714,46 @@ test "a done list that's only a string is a wrong file" {
   expect run_with(entries, ["--today", "2027-04-05"], maize_steps) == 2
   expect Stdout.out == ""
 }
+
+// The cases that came with the ticket on lost calls and tips.
+
+const maize_tips = `
+  {
+    "maize-plant": {"crop": "maize", "recording": "MAIZE_PLANT", "from_day": -7, "to_day": 0},
+    "maize-npk": {"crop": "maize", "recording": "NPK", "from_day": 7, "to_day": 21, "after": ["maize-plant"]},
+    "maize-weed": {"crop": "maize", "recording": "WEED", "from_day": 14, "to_day": 28},
+    "maize-armyworm": {"crop": "maize", "recording": "ARMYWORM", "from_day": 10, "to_day": 16},
+    "maize-urea": {"crop": "maize", "recording": "UREA", "from_day": 28, "to_day": 42, "after": ["maize-npk", "maize-weed"]}
+  }
+  `
+
+test "a farmer whose first_call has passed is refused, and one whose first is today isn't" {
+  entries = `
+    "amina": {"plantings": {"maize": "2027-04-05"}, "first_call": "2027-04-05"},
+    "bola": {"plantings": {"maize": "2027-04-06"}, "first_call": "2027-04-06"},
+    "chidi": {"plantings": {"maize": "2027-04-05"}, "schedule": "CS1;2027-04-05;"}
+    `
+
+  expect run_with(entries, ["--today", "2027-04-06"], maize_tips) == 1
+  expect Stdout.out == `
+    bola: CS1;2027-04-06;MAIZE_PLANT,NPK,ARMYWORM,WEED,UREA
+      2027-04-06  planned  MAIZE_PLANT  maize-plant
+      2027-04-13  planned  NPK          maize-npk
+      2027-04-20  planned  ARMYWORM     maize-armyworm
+      2027-04-27  planned  WEED         maize-weed
+      2027-05-04  planned  UREA         maize-urea
+    chidi: CS1;2027-04-05;-,-,ARMYWORM,WEED
+      2027-04-19  planned  ARMYWORM  maize-armyworm
+      2027-04-26  planned  WEED      maize-weed
+      Left out: maize-plant, useful 2027-03-29 to 2027-04-05.
+        It's too late for every call in its window.
+      Left out: maize-npk, useful 2027-04-12 to 2027-04-26.
+        It has to come after maize-plant, which is left out.
+      Left out: maize-urea, useful 2027-05-03 to 2027-05-17.
+        It has to come after maize-npk, which is left out.
+
+    `
+  expect Log.lines == [
+    "crop-calendar: amina: the first_call 2027-04-05 is before today, so give their schedule or a later first call",
+  ]
+}
