@@ -222,6 +222,15 @@ pub fn Farmer.advise(self, tips: Catalog, today: Date) -> Report {
     }
   }
 
+  // A string says what happened on each of its days before today, so none goes out with such a day
+  // unless we were given the farmer's own.
+  claim if succeeds {
+    any OldReader.parse(text) returned now {
+      text == result.schedule
+        and if rules.day_of_slot(now, 0) < today.day_number() { @schedule is not none }
+    }
+  }
+
   // The claims above would let it refuse everyone. It refuses only for a fault in the entry, or
   // because the old reader doesn't accept a string.
   claim if fails {
