@@ -15,6 +15,7 @@
 8. The report shows exactly the calls that the string has, and every call to come is for some tip that isn't done.
 9. No tip is left out for less important advice, even where the search meets its limit. Each call to come that it could use, by its window and its order, carries a tip of at least its priority, or one needed by a scheduled tip of at least its priority.
 10. The follow-up list has every left-out high tip whose window ends today or later, once for each farmer, and nothing else.
+11. No string goes out for a farmer whose past calls we weren't given.
 
 ## Other rules
 - The best plan has the most high tips, then the most normal ones, then the most low ones, then the fewest calls, and then the earliest advice. Each tip counts at its own priority, also when it shares a call, is a replay or has others depending on it. Priority doesn't bend a window or the order, or change the past.

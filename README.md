@@ -36,7 +36,7 @@ bola: CS1;2027-03-29;-,MAIZE_PLANT*,NPK*,WEED,-,UREA
 
 **TIPS** gives each tip a `crop`, a `recording` (capital letters, digits and `_`), and a window from `from_day` through `to_day`, in days after planting. `after` lists any tips that it depends on, and it's kept behind the ones that they depend on too. `priority` is `"high"`, `"normal"` or `"low"`, and normal if it's left out.
 
-**FARMERS** gives each farmer their `plantings`, and either their current `schedule` or, if they're new, the date of their `first_call`. To correct a planting date, change it and run again. `priorities`, such as `{"maize-armyworm": "high"}`, replaces those tips' priorities for that farmer alone.
+**FARMERS** gives each farmer their `plantings`, and either their current `schedule` or, if they're new, the date of their `first_call`. A farmer whose `first_call` is before today is refused, since a new string would erase any calls that they've had. If they really had none, give a `schedule` with no slots, such as `CS1;2027-04-05;`. To correct a planting date, change it and run again. `priorities`, such as `{"maize-armyworm": "high"}`, replaces those tips' priorities for that farmer alone.
 
 **`done`** in a farmer's entry, such as `["maize-seed", "maize-plant"]`, marks those tips as done for that farmer alone, as when they join after planting or get the advice on a visit. A done tip gets no call, and the tips that depend on it go ahead without it. Only the tips named are done, so those later tips still wait for any behind it that could yet be played. One for a crop that the farmer hasn't planted has no effect. Done tips are named only in this line, after the calls, or in JSON in a list called `done`, which is absent if there are none:
 
@@ -79,9 +79,9 @@ For every farmer who gets a schedule:
 - **Done tips.** The tips shown as done are exactly those in the farmer's list whose crops they've planted. So none of them is left out or on the follow-up list. If all that a tip depends on is done, it's left out only if every call to come in its window is taken.
 - **No room is wasted.** A tip is left out only if no call could carry it without moving another. Each week of its window has passed without playing it, has another recording, or is ruled out by a tip that it depends on and that isn't done. That tip may itself be left out: one behind a done tip holds up the rest until its window has no call left, even if it can never be played.
 - **No tip is left out for less important advice.** Each call to come that it could use, by its window and its order, carries a tip of at least its priority, or one that a scheduled tip of at least its priority depends on. The priority is the farmer's own, or else the one in TIPS. This isn't proved of a tip that's lost because one that it depends on was left out or played too late, since it then has no call that it could use.
-- **The past stays.** The first call's date, the calls that were made, and the missed and empty slots before today are all unchanged, and no other call is marked as made. A new farmer's string starts on their `first_call`, and has no made or missed call.
+- **The past stays.** The first call's date, the calls that were made, and the missed and empty slots before today are all unchanged, and no other call is marked as made. A new farmer's string starts on their `first_call`, which is today or later, and has no made or missed call.
 
-A farmer is refused only for giving both or neither of `schedule` and `first_call`, a crop that has no tips, a priority or a `done` entry for a tip that doesn't exist, a window outside the years 0 to 9999, a call marked as made after today, or a string that the old reader refuses or misreads.
+A farmer is refused only for giving both or neither of `schedule` and `first_call`, a `first_call` before today, a crop that has no tips, a priority or a `done` entry for a tip that doesn't exist, a window outside the years 0 to 9999, a call marked as made after today, or a string that the old reader refuses or misreads.
 
 **The follow-up tips** for a farmer are exactly their report's left-out high tips whose window ends today or later, each once and with its window. Sorting the list loses and adds nothing, and orders it by last day. Those claims are in src/follow_up.stet.
 

@@ -33,8 +33,9 @@ pub fn Farm.random(seed: u64, limits: Limits) -> Farm {
 
   // Seasons start on any weekday, and many cross a new year or a leap day.
   first_call = date("2027-11-15").plus_days(rng.below(110)) else panic("that's in the calendar")
-  is_new = rng.below(4) == 0
-  if is_new { season.slots.clear() }
+  has_no_calls = rng.below(4) == 0
+  if has_no_calls { season.slots.clear() }
+  is_new = has_no_calls and season.today <= 0
   Farm { season, first_call, crop_of, planted, listed, is_new }
 }
 

@@ -235,6 +235,7 @@ pub fn Farmer.advise(self, tips: Catalog, today: Date) -> Report {
   // because the old reader doesn't accept a string.
   claim if fails {
     (@schedule is none) == (@first_call is none)
+      or (@first_call is some(first_call) and first_call.day_number() < today.day_number())
       or rules.has_bad_planting(@plantings, tips)
       or rules.names_unknown_tip(@priorities, tips)
       or rules.marks_unknown_tip(@done, tips)
@@ -272,7 +273,7 @@ pub fn Farmer.advise(self, tips: Catalog, today: Date) -> Report {
     }
   }
 
-  calendar = Calendar.new(requests, @recorded(), today) catch CallInFuture(call) {
+  calendar = Calendar.new(requests, @recorded(today), today) catch CallInFuture(call) {
     fail Refusal { why: "the call on {call.date} is marked as made, but today is {today}" }
   }
 
@@ -296,10 +297,13 @@ pub fn Farmer.advise(self, tips: Catalog, today: Date) -> Report {
   shown
 }
 
-fn Farmer.recorded(self) -> Schedule {
+fn Farmer.recorded(self, today: Date) -> Schedule {
   match (@schedule, @first_call) {
     (some(text), none) => OldReader.parse(text) catch Unreadable(e) {
       fail Refusal { why: "the old reader refuses the recorded schedule: {e.message}" }
+    }
+    (none, some(first_call)) if first_call < today => fail Refusal {
+      why: "the first_call {first_call} is before today, so give their schedule or a later first call",
     }
     (none, some(first_call)) => Schedule { first_call, slots: [] }
     else => fail Refusal { why: "give either a schedule or a first_call" }

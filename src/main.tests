@@ -19,7 +19,8 @@ const tips = `
   }
   `
 
-const amina = `"amina": {"plantings": {"maize": "2027-04-06", "cassava": "2027-04-14"}, "first_call": "2027-04-05"}`
+const amina = `"amina": {"plantings": {"maize": "2027-04-06", "cassava": "2027-04-14"}, "schedule": "CS1;2027-04-05;"}`
+const new_amina = amina.replace(`"schedule": "CS1;2027-04-05;"`, `"first_call": "2027-04-05"`)
 
 fn run_with(
   entries: Str,
@@ -33,7 +34,7 @@ fn run_with(
 }
 
 test "a new farmer gets a schedule" {
-  expect run_with(amina, ["--today", "2027-04-01"]) == 0 and Log.lines.is_empty()
+  expect run_with(new_amina, ["--today", "2027-04-01"]) == 0 and Log.lines.is_empty()
   expect Stdout.out == """
     amina: CS1;2027-04-05;PLANT,-,-,WEED
       2027-04-05  planned  PLANT  maize-plant
@@ -71,11 +72,11 @@ test "a farmer whose entry is wrong doesn't stop the others" {
       "give either a schedule or a first_call",
     ),
     (
-      `{"plantings": {"maze": "2027-04-06"}, "first_call": "2027-04-05"}`,
+      `{"plantings": {"maze": "2027-04-06"}, "first_call": "2027-04-06"}`,
       "there are no tips for the crop maze",
     ),
     (
-      `{"plantings": {"maize": "9999-12-31"}, "first_call": "2027-04-05"}`,
+      `{"plantings": {"maize": "9999-12-31"}, "first_call": "2027-04-06"}`,
       "the window of maize-weed is outside the years 0 to 9999",
     ),
     (
@@ -85,10 +86,6 @@ test "a farmer whose entry is wrong doesn't stop the others" {
     (
       `{"plantings": {}, "schedule": "CS1;2027-04-05;A*,B*"}`,
       "the call on 2027-04-12 is marked as made, but today is 2027-04-06",
-    ),
-    (
-      `{"plantings": {}, "first_call": "0000-01-01"}`,
-      "the old reader refuses the new schedule: '0000-01-01' isn't a date",
     ),
   )
 
@@ -119,7 +116,7 @@ test "a priority that isn't high, normal or low makes either file wrong" {
 test "a left-out tip shows the priority that it has for that farmer, unless that's normal" {
   catalog = tips.replace(`"to_day": 0`, `"to_day": 0, "priority": "high"`)
   bola = `
-    "bola": {"plantings": {"maize": "2027-04-06"}, "first_call": "2027-04-05",
+    "bola": {"plantings": {"maize": "2027-04-06"}, "schedule": "CS1;2027-04-05;",
       "priorities": {"maize-plant": "normal", "maize-weed": "low", "cassava-weed": "high"}}
     `
   expect run_with("{bola}, {amina}", catalog: catalog) == 0
@@ -192,9 +189,16 @@ test "a tips file that can't be used gives no schedules" {
   expect Log.lines[0].starts_with("crop-calendar: tips: ") and Log.lines[0].contains(why)
 }
 
+test "a string that the old reader refuses isn't printed" {
+  entry = new_amina.replace("2027-04-05", "0000-01-01")
+  expect run_with(entry, ["--today", "0000-01-01"]) == 1 and Stdout.out == ""
+  expect Log.lines
+    == ["crop-calendar: amina: the old reader refuses the new schedule: '0000-01-01' isn't a date"]
+}
+
 test "a string that the old reader misreads isn't printed" {
   OldReader.parse.answer_next(helpers.recorded([]))
-  expect run_with(amina) == 1 and Stdout.out == ""
+  expect run_with(new_amina, ["--today", "2027-04-05"]) == 1 and Stdout.out == ""
   expect Log.lines == ["crop-calendar: amina: the old reader misreads the new schedule"]
 }
 
@@ -215,7 +219,7 @@ test "a long follow-up list is sorted by last day, then as in FARMERS, and then 
   tip = `{"crop": "maize", "recording": "A", "from_day": 0, "to_day": 0, "priority": "high"}`
   entries = List.filled_by(60, n => {
     planted = "2027-04-0{8 - n % 3}"
-    "\"{99 - n}\": \{\"plantings\": \{\"maize\": \"{planted}\"}, \"first_call\": \"2027-04-05\"}"
+    "\"{99 - n}\": \{\"plantings\": \{\"maize\": \"{planted}\"}, \"schedule\": \"CS1;2027-04-05;\"}"
   })
 
   var expected = ""

@@ -131,9 +131,10 @@ def test_season(farmer_count):
 
 
 def check_priorities(tips, farmer, report, today):
-    """Checks that no tip of a new farmer is left out for less important advice."""
+    """Checks that no tip of a farmer with no past calls is left out for less important advice."""
     rank = {id: PRIORITIES.index(farmer["priorities"].get(id, tip["priority"])) for id, tip in tips.items()}
     days = {id: date.fromisoformat(call["date"]) for call in report["calls"] for id in call["tips"]}
+    first_call = read_schedule(farmer["schedule"]).first_call
     done = report.get("done", [])
     left_out = {omitted["tip"]: omitted for omitted in report["omitted"]}
     for id, omitted in left_out.items():
@@ -142,7 +143,7 @@ def check_priorities(tips, farmer, report, today):
         well_used = {days[used] for other in important for used in {other} | chain_behind(tips, other) if used in days}
         behind = chain_behind(tips, id)
         for week in range(70):
-            day = days_after(farmer["first_call"], 7 * week)
+            day = days_after(first_call, 7 * week)
             is_in_order = (
                 all(earlier in days or earlier in done for earlier in tips[id]["after"])
                 and all(days[earlier] < day for earlier in behind if earlier in days)
@@ -159,6 +160,7 @@ def test_priorities(farmer_count, done_count):
         tip["priority"] = rng.choice(PRIORITIES)
     farmers = {f"farmer-{n}": make_farmer() for n in range(farmer_count)}
     for farmer in farmers.values():
+        farmer["schedule"] = f"CS1;{farmer.pop('first_call')};"
         farmer["priorities"] = {id: rng.choice(PRIORITIES) for id in rng.sample(list(tips), 10)}
         if done_count:
             farmer["done"] = rng.choices(list(tips), k=done_count)
