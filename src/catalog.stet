@@ -48,12 +48,14 @@ pub type Catalog {
     }
   }
 
-// Each list has the tips that its own comes after, their prerequisites, and nothing else.
+// Each list has the tips that its own comes after, their prerequisites, and nothing else. It comes
+// after their lists, so no tips depend on each other in a circle.
 spec fn are_prerequisites(lists: Map<Name, List<Name>>, tips: Map<Name, Tip>) -> Bool {
   every id, list in lists {
     tips.get(id) is some(tip)
       and (every earlier in tip.after {
         list.has(earlier)
+          and (lists.position(earlier) else 0) < (lists.position(id) else 0)
           and lists.get(earlier) is some(theirs)
           and every name in theirs { list.has(name) }
       })

@@ -69,8 +69,8 @@ pub fn Farmer.advise(self, tips: Catalog, today: Date) -> Report {
   }
 
   // A tip comes in a later call than each one that it depends on. If that one is left out, and
-  // not done, the farmer has already heard its recording, and no call is left in which it could
-  // follow.
+  // not done, the farmer has already heard its recording, and it can never be played or has no call
+  // left in which to follow.
   claim if succeeds {
     any OldReader.parse(text) returned now {
       text == result.schedule and every call in result.calls {

@@ -105,14 +105,28 @@ pub fn Season.chain_behind(self, own: Tip) -> List<Int> {
   own.after + own.after.flat_map(earlier => @chain_behind(@tips[earlier]))
 }
 
+// Says whether a call from that week on could carry the tip, if it were free.
+fn Season.has_call_for(self, own: Tip, from: Int) -> Bool {
+  @all_weeks()[from..].any(week => {
+    own.opens <= 7 * week <= own.closes and (not @is_past(week) or @was_heard(own.recording, week))
+  })
+}
+
+pub fn Season.can_never_be_played(self, own: Tip) -> Bool {
+  own.after.any(earlier => {
+    needed = @tips[earlier]
+    if not needed.is_planted { return true }
+    not needed.is_done
+      and not @all_weeks().any(week => @stands_in_for(earlier, week))
+      and (not @has_call_for(needed, 0) or @can_never_be_played(needed))
+  })
+}
+
 // Says whether the tip is in that week or a later one, or has no week and could still have one.
 pub fn Season.could_come_after(self, earlier: Int, week: Int, weeks: [Int?]) -> Bool {
   if weeks[earlier] is some(earlier_week) { return earlier_week >= week }
   needed = @tips[earlier]
-  needed.needs_call() and @all_weeks()[week..].any(later => {
-    needed.opens <= 7 * later <= needed.closes
-      and (not @is_past(later) or @was_heard(needed.recording, later))
-  })
+  needed.needs_call() and @has_call_for(needed, week) and not @can_never_be_played(needed)
 }
 
 pub fn Season.is_in_order(self, own: Tip, week: Int, weeks: [Int?]) -> Bool {
@@ -420,10 +434,7 @@ test "a tip that was heard in its window counts, unless one before it is unheard
 
         could_follow = season.chain_behind(own).any(earlier => {
           needed = season.tips[earlier]
-          season.all_weeks()[week..].any(later => {
-            needed.opens <= 7 * later <= needed.closes
-              and (not season.is_past(later) or season.was_heard(needed.recording, later))
-          })
+          season.has_call_for(needed, week) and not season.can_never_be_played(needed)
         })
 
         if not are_heard or could_follow { continue }
@@ -484,4 +495,37 @@ test "even in a short search, a done tip's window and priority don't sway a new 
     expect made.plan.weeks == remade.plan.weeks and made.omitted == remade.omitted
     expect made.is_search_complete == remade.is_search_complete
   }
+}
+
+// This has no rule of order at all. A tip whose window falls between two calls holds nothing up.
+test "a tip that can never be played costs the others no more than if its window had no call" {
+  set_time_limit(120s)
+  var gone_past = 0
+  for seed in 0..10_000 {
+    var season =
+      random_season(u64(seed), large).with_priorities(u64(seed)).with_done_tips(u64(seed))
+
+    // Its window would also say what a past call with its recording was for.
+    var closed = copy season, stuck = List<Int>()
+    for at, own in season.tips {
+      was_heard = season.all_weeks().any(week => season.was_heard(own.recording, week))
+      if season.can_never_be_played(own) and own.needs_call() and not was_heard {
+        closed.tips[at] = Tip { ..own, opens: 1, closes: 6 }
+        stuck.push(at)
+      }
+    }
+
+    if stuck.is_empty() { continue }
+    weeks = season.weeks_in(season.planned(1000))
+    expect season.cost(weeks) == season.cost(closed.weeks_in(closed.planned(1000)))
+    for at, own in season.tips {
+      if weeks[at] is some(week) and season.chain_behind(own).any(earlier => {
+        stuck.has(earlier) and season.has_call_for(season.tips[earlier], week)
+      }) {
+        gone_past += 1
+      }
+    }
+  }
+
+  expect gone_past >= 100
 }

@@ -125,6 +125,47 @@ pub spec fn has_call_left(
   }
 }
 
+// A call was made with the tip's recording, and came after its window or wasn't another tip's.
+pub spec fn is_heard_in(
+  call: Call,
+  id: Name,
+  tip: Tip,
+  planted: Date,
+  tips: Catalog,
+  plantings: Map<Name, Date>,
+) -> Bool {
+  heard = call.date.day_number()
+  call.status is :made
+    and call.recording == tip.recording
+    and (planted.day_number() + tip.to_day < heard
+      or not is_another_due(id, tip.recording, heard, tips, plantings))
+}
+
+// The tip's `after` names one for a crop that isn't planted, or one that isn't done, wasn't heard,
+// and either has no call that could carry it or can never be played itself.
+pub spec fn can_never_be_played(
+  id: Name,
+  schedule: Schedule,
+  calls: [Call],
+  tips: Catalog,
+  plantings: Map<Name, Date>,
+  done: [Text],
+  today: Date,
+) -> Bool {
+  decreases tips.prerequisites.position(id) else 0
+
+  tips.prerequisites.has(id) and tips.tips.get(id) is some(own) and any earlier in own.after {
+    if tips.tips.get(earlier) is some(tip) and plantings.get(tip.crop) is some(planted) {
+      not done.has(earlier)
+        and not (any call in calls { is_heard_in(call, earlier, tip, planted, tips, plantings) })
+        and (not has_call_left(tip, planted, day_of_slot(schedule, 0), schedule, today)
+          or can_never_be_played(earlier, schedule, calls, tips, plantings, done, today))
+    } else {
+      true
+    }
+  }
+}
+
 // Says whether the tips that depend on `id` may be played on that day.
 pub spec fn is_covered_before(
   id: Name,
@@ -143,14 +184,10 @@ pub spec fn is_covered_before(
   } else {
     tips.tips.get(id) is some(tip)
       and plantings.get(tip.crop) is some(planted)
-      and not has_call_left(tip, planted, day, schedule, today)
+      and (not has_call_left(tip, planted, day, schedule, today)
+        or can_never_be_played(id, schedule, calls, tips, plantings, done, today))
       and any call in calls {
-        heard = call.date.day_number()
-        call.status is :made
-          and call.recording == tip.recording
-          and heard < day
-          and (planted.day_number() + tip.to_day < heard
-            or not is_another_due(id, tip.recording, heard, tips, plantings))
+        call.date.day_number() < day and is_heard_in(call, id, tip, planted, tips, plantings)
       }
   }
 }
@@ -185,6 +222,7 @@ pub spec fn is_over_before(
   if tips.tips.get(id) is some(tip) and plantings.get(tip.crop) is some(planted) {
     done.has(id)
       or not has_call_left(tip, planted, day, schedule, today)
+      or can_never_be_played(id, schedule, calls, tips, plantings, done, today)
       or any call in calls { call.tips.has(id) and call.date.day_number() < day }
   } else {
     true
