@@ -1,8 +1,7 @@
 # Notes
 
 ## Open questions
-- **Does a tip still wait for the ones behind a done tip?** Say urea is after NPK, NPK is after planting, and only NPK is done. We say yes, since rule 2 must hold and only the tips named are done. Urea waits until the planting tip has been played or its window has no call left, even if that leaves urea out. Marking planting as done too ends the wait.
-- **Can a past call for a done tip stand in for another tip with the same recording?** Say the farmer heard WEED when only cassava-weed was due, and later missed maize-weed. We say no: marking cassava-weed as done doesn't let the tips after maize-weed go ahead.
+- **Does a tip that only the order rules out have "no call that could carry it"?** Say manure is after land, but its window ends before land's opens. We say that it has a call, since the ticket lists the ways that a tip can never be played and this isn't one. So a tip directly after manure is left out, but still holds up the ones that wait for it through a done or a heard tip, until its window has no call left.
 
 ## What must always hold
 1. A tip is never scheduled outside its useful window.
@@ -16,6 +15,7 @@
 9. No tip is left out for less important advice, even where the search meets its limit. Each call to come that it could use, by its window and its order, carries a tip of at least its priority, or one needed by a scheduled tip of at least its priority.
 10. The follow-up list has every left-out high tip whose window ends today or later, once for each farmer, and nothing else.
 11. No string goes out for a farmer whose past calls we weren't given.
+12. No tip waits for one that can never be played.
 
 ## Other rules
 - The best plan has the most high tips, then the most normal ones, then the most low ones, then the fewest calls, and then the earliest advice. Each tip counts at its own priority, also when it shares a call, is a replay or has others depending on it. Priority doesn't bend a window or the order, or change the past.
@@ -23,6 +23,10 @@
 - A left-out tip is shown with its priority, unless that's normal. If a call that it could use has only less important tips, the reason names a scheduled tip that depends on one of them and is at least as important as the left-out one: the one played first, and then the first in TIPS.
 - A tip is "needed" by every tip that depends on it, even one that could have gone ahead without it, as after a replay or through a done tip.
 - A farmer's done tips get no call, and the tips that depend on them go ahead without them, whatever their windows and whether or not they were heard. They're listed once each, in the order of TIPS, and named nowhere else in the report or on the follow-up list. A past call that was for one stays, without its name.
+- A tip still waits for the ones behind a done tip. Say urea is after NPK, NPK is after planting, and only NPK is done. Urea waits until the planting tip has been played or its window has no call left, even if that leaves urea out.
+- A tip can never be played if its `after` names a tip for a crop that the farmer hasn't planted, or one that isn't done, wasn't heard, and either has no call that could carry it or can never be played itself. A call could carry a tip if it's in the tip's window, and is still to come or played its recording. A call that's taken to be another tip's doesn't count as hearing this one.
+- Wherever a tip waits for one that can never be played, that one's window counts as having no call left. A tip directly after it is still left out unless the farmer heard it. One that's only crowded out holds up the rest as any other does.
+- Marking a tip as done can let the next one be played after all. The tips that depend on that one then wait for it again, even if that leaves one out.
 - A done tip for a crop that the farmer hasn't planted has no effect, and one that doesn't exist gets the farmer refused. A `done` that isn't a list of strings, even null, makes the file wrong. A planting date that puts a window outside the years 0 to 9999 is refused even if that tip is done.
 - The follow-up list is sorted by the window's last day, then as in FARMERS, then as in TIPS. A farmer who's refused has no plan, and so isn't on it.
 - The schedule string is the one that legacy/call_schedule.py defines. It has one slot a week, and the dialer marks each call that it has made.

@@ -44,6 +44,8 @@ bola: CS1;2027-03-29;-,MAIZE_PLANT*,NPK*,WEED,-,UREA
   Done: maize-seed, maize-plant.
 ```
 
+**A tip can never be played** if its `after` names a tip for a crop that the farmer hasn't planted, or one that isn't done, wasn't heard, and either has no call that could carry it or can never be played itself. No tip waits for such a tip, though one directly after it is left out unless the farmer heard it. A tip that's only crowded out still holds up the rest.
+
 **The best plan** has the most high tips, then the most normal ones, then the most low ones, and then the fewest calls and the earliest advice. Priority never bends a window or the order. A left-out tip shows its priority unless that's normal, and its reason explains any call that went to less important tips:
 
 ```
@@ -74,10 +76,10 @@ A tip "depends on" those in its `after`, and on all that they depend on, even th
 For every farmer who gets a schedule:
 - **The report shows the string's calls,** each once and in order, with its slot's date and recording, and rightly as made, missed or planned.
 - **Windows.** A tip's call is inside its window, plays its recording and wasn't missed. Every call to come is for at least one tip, and no call is shown for a done one.
-- **Order.** A tip is in a later call than each scheduled one that it depends on. It goes ahead of a left-out tip in its `after` only if the farmer has already heard that tip's recording, and no later call in that tip's window played it or still could. A call for another tip counts as hearing it only if that call came after the window.
+- **Order.** A tip is in a later call than each scheduled one that it depends on. It goes ahead of a left-out tip in its `after` only if the farmer has already heard that tip's recording, and either that tip can never be played, or no later call in its window played it or still could. A call for another tip counts as hearing it only if that call came after the window.
 - **Nothing goes missing.** Every tip for a planted crop is shown just once: in a call, as done, or as omitted, with the right window. No other tip is shown. No two of the tips' crops differ only in case, spaces at the ends or how an accent is encoded.
 - **Done tips.** The tips shown as done are exactly those in the farmer's list whose crops they've planted. So none of them is left out or on the follow-up list. If all that a tip depends on is done, it's left out only if every call to come in its window is taken.
-- **No room is wasted.** A tip is left out only if no call could carry it without moving another. Each week of its window has passed without playing it, has another recording, or is ruled out by a tip that it depends on and that isn't done. That tip may itself be left out: one behind a done tip holds up the rest until its window has no call left, even if it can never be played.
+- **No room is wasted.** A tip is left out only if no call could carry it without moving another. Each week of its window has passed without playing it, has another recording, or is ruled out by a tip that it depends on and that isn't done. That tip may itself be left out: one behind a done or a heard tip holds up the rest until its window has no call left, unless it can never be played.
 - **No tip is left out for less important advice.** Each call to come that it could use, by its window and its order, carries a tip of at least its priority, or one that a scheduled tip of at least its priority depends on. The priority is the farmer's own, or else the one in TIPS. This isn't proved of a tip that's lost because one that it depends on was left out or played too late, since it then has no call that it could use.
 - **The past stays.** The first call's date, the calls that were made, and the missed and empty slots before today are all unchanged, and no other call is marked as made. A new farmer's string starts on their `first_call`, which is today or later, and has no made or missed call.
 

@@ -6,7 +6,7 @@ import time { Date }
 import ./calendar { Calendar }
 import ./catalog { Catalog, Name, Priority, Request }
 import ./old_reader { OldReader, Unreadable }
-import ./plan { CallInFuture, Plan, could_follow, has_rival }
+import ./plan { CallInFuture, Plan, could_follow, has_rival, is_lost, was_heard_before }
 import ./report { Call, Report }
 import ./rules
 import ./schedule { Recording, Schedule, Week }

@@ -466,12 +466,32 @@ test "however long the windows are, the best plan is found promptly" {
   }
 }
 
-test "marking tips as done never makes the plan worse for the others" {
+// Says whether the plan that was made before tips were marked as done has one of the others, and
+// went past a tip behind it that can only now be played.
+fn Season.went_past_revived_tip(self, before: Season, weeks: [Int?]) -> Bool {
+  for at, own in @tips {
+    if weeks[at] is none or own.is_done { continue }
+    for earlier in @chain_behind(own) {
+      needed = @tips[earlier]
+      if needed.needs_call()
+          and before.can_never_be_played(needed)
+          and not @can_never_be_played(needed) {
+        return true
+      }
+    }
+  }
+
+  false
+}
+
+test "marking tips as done makes the plan worse for the others only by making one playable" {
   set_time_limit(120s)
   for seed in 0..2000 {
     before = random_season(u64(seed), large).with_priorities(u64(seed))
     after = before.with_done_tips(u64(seed))
-    (was_left_out, _, _) = after.cost(before.weeks_in(before.planned(1000)))
+    weeks = before.weeks_in(before.planned(1000))
+    if after.went_past_revived_tip(before, weeks) { continue }
+    (was_left_out, _, _) = after.cost(weeks)
     (left_out, _, _) = after.cost(after.weeks_in(after.planned(1000)))
     expect left_out <= was_left_out
   }
@@ -497,13 +517,25 @@ test "even in a short search, a done tip's window and priority don't sway a new 
   }
 }
 
-// This has no rule of order at all. A tip whose window falls between two calls holds nothing up.
+// Puts the tips in one chain, and leaves about half of their windows open to the season's end.
+fn Season.as_chain(take self, seed: u64) -> Season {
+  var rng = random.new(seed ^ 0xc4a1_c4a1)
+  for at in 1..@tips.size {
+    @tips[at].after = [at - 1]
+    if rng.below(2) == 0 { @tips[at].closes = 7 * @week_count - 1 }
+  }
+
+  self
+}
+
+// A tip whose window falls between two calls holds nothing up.
 test "a tip that can never be played costs the others no more than if its window had no call" {
   set_time_limit(120s)
+  is_chain = each(false, true)
   var gone_past = 0
   for seed in 0..10_000 {
-    var season =
-      random_season(u64(seed), large).with_priorities(u64(seed)).with_done_tips(u64(seed))
+    plain = random_season(u64(seed), large).with_priorities(u64(seed)).with_done_tips(u64(seed))
+    season = if is_chain { plain.as_chain(u64(seed)) } else { plain }
 
     // Its window would also say what a past call with its recording was for.
     var closed = copy season, stuck = List<Int>()
@@ -517,6 +549,7 @@ test "a tip that can never be played costs the others no more than if its window
 
     if stuck.is_empty() { continue }
     weeks = season.weeks_in(season.planned(1000))
+    expect season.allows(weeks)
     expect season.cost(weeks) == season.cost(closed.weeks_in(closed.planned(1000)))
     for at, own in season.tips {
       if weeks[at] is some(week) and season.chain_behind(own).any(earlier => {
@@ -527,5 +560,5 @@ test "a tip that can never be played costs the others no more than if its window
     }
   }
 
-  expect gone_past >= 100
+  if is_chain { expect gone_past >= 100 }
 }

@@ -6,8 +6,9 @@ import ./schedule { Recording, Schedule, Week }
 
 pub type Plan {
   pub readonly requests: Map<Name, Request>,
-  pub readonly recorded: Schedule,  // what the phone service has now
-  pub readonly first_open: Week,    // the first week that may be changed
+  pub readonly recorded: Schedule,     // what the phone service has now
+  pub readonly first_open: Week,       // the first week that may be changed
+  pub readonly unplayable: Set<Name>,  // the tips that can never be played
   pub readonly schedule: Schedule,
   pub readonly weeks: Map<Name, Week>,  // the tips that are scheduled
 }
@@ -19,8 +20,12 @@ pub type Plan {
   // A done tip is never scheduled.
   claim every id, _ in @weeks { @requests.get(id) is some(tip) and not tip.is_done }
 
+  // The tips that can never be played are all known, and indeed none of them is scheduled.
+  claim are_unplayable(@unplayable, @requests, @recorded, @first_open)
+  claim every id, _ in @weeks { not @unplayable.has(id) }
+
   // A tip is never scheduled before one that it depends on, or in the same call. If that one is
-  // left out, the farmer has heard its recording, and no call is left in which it could follow.
+  // left out, the farmer has heard its recording, and it can't follow.
   claim every id, week in @weeks {
     @requests.get(id) is some(tip) and every earlier in tip.after {
       if @weeks.get(earlier) is some(earlier_week) {
@@ -29,7 +34,8 @@ pub type Plan {
         @requests.get(earlier) is some(needed)
           and (needed.is_done
             or (is_heard_before(earlier, needed, week, @requests, @recorded)
-              and not could_follow(needed, week, @recorded, @first_open)))
+              and (@unplayable.has(earlier)
+                or not could_follow(needed, week, @recorded, @first_open))))
       }
     }
   }
@@ -39,6 +45,7 @@ pub type Plan {
     @requests.get(id) is some(tip) and every earlier in tip.prerequisites {
       if @requests.get(earlier) is some(needed)
           and not needed.is_done
+          and not @unplayable.has(earlier)
           and could_follow(needed, week, @recorded, @first_open) {
         @weeks.get(earlier) is some(earlier_week) and earlier_week < week
       }
@@ -94,6 +101,96 @@ pub spec fn could_follow(tip: Request, week: Week, recorded: Schedule, first_ope
   }
 }
 
+// A tip is in the set exactly if it's directly after one that's lost.
+spec fn are_unplayable(
+  unplayable: Set<Name>,
+  requests: Map<Name, Request>,
+  recorded: Schedule,
+  first_open: Week,
+) -> Bool {
+  every id, tip in requests {
+    unplayable.has(id)
+      == any earlier in tip.after { is_lost(earlier, unplayable, requests, recorded, first_open) }
+  }
+}
+
+// Says whether the farmer will go without the tip, whatever is planned.
+pub fn is_lost(
+  id: Name,
+  unplayable: Set<Name>,
+  requests: Map<Name, Request>,
+  recorded: Schedule,
+  first_open: Week,
+) -> Bool {
+  tip = requests.get(id) else return true
+  not tip.is_done
+    and (unplayable.has(id) or not has_call_left(tip, 0, recorded, first_open))
+    and not was_heard_before(id, tip, recorded.slots.size, requests, recorded)
+}
+
+fn unplayable_tips(
+  requests: Map<Name, Request>,
+  recorded: Schedule,
+  first_open: Week,
+) -> Set<Name> {
+  claim are_unplayable(result, requests, recorded, first_open)
+
+  // A tip may be listed before one that it depends on, so this goes round until it finds no more.
+  var found = Set<Name>()
+  loop {
+    invariant every id, tip in requests {
+      if found.has(id) {
+        any earlier in tip.after { is_lost(earlier, found, requests, recorded, first_open) }
+      }
+    }
+
+    more = requests.keys().filter(id => {
+      not found.has(id)
+        and requests[id].after.any(
+          earlier => is_lost(earlier, found, requests, recorded, first_open)
+        )
+    })
+
+    if more.is_empty() { return found }
+    found.extend(more)
+  }
+}
+
+// Says whether the tip's window has a call, in that week or a later one, that's still to come or
+// that played its recording.
+fn has_call_left(tip: Request, week: Week, recorded: Schedule, first_open: Week) -> Bool {
+  claim result == could_follow(tip, week, recorded, first_open)
+
+  start = max(week, recorded.weeks_before(tip.opens))
+  for later in start..recorded.weeks_before(tip.closes + 1) {
+    invariant every past in start..later {
+      past < first_open and recorded.slot(past) != :made(tip.recording)
+    }
+
+    if later >= first_open or recorded.slot(later) == :made(tip.recording) { return true }
+  }
+
+  false
+}
+
+// The string doesn't say which tip a call was for. If another tip with the recording was due that
+// day, the call is taken to be that one's, unless it came after this one's window.
+pub fn was_heard_before(
+  id: Name,
+  tip: Request,
+  week: Week,
+  requests: Map<Name, Request>,
+  recorded: Schedule,
+) -> Bool {
+  for heard, slot in recorded.slots {
+    if heard >= week or slot != :made(tip.recording) { continue }
+    day = recorded.day(heard)
+    if tip.closes < day or not has_rival(id, tip.recording, day, requests) { return true }
+  }
+
+  false
+}
+
 // Says whether another tip with the recording is due on that day. A done one counts, or marking it
 // would pass its call off as this tip's.
 pub fn has_rival(id: Name, recording: Recording, day: Int, requests: Map<Name, Request>) -> Bool {
@@ -127,7 +224,8 @@ pub fn Plan.new(requests: Map<Name, Request>, recorded: Schedule, today: Date) -
   var first_open = recorded.weeks_before(today.day_number())
   if recorded.slot(first_open) is :made(_) { first_open += 1 }
   schedule = Schedule { ..recorded, slots: copy recorded.slots.first_items(first_open) }
-  Plan { requests, recorded, first_open, schedule, weeks: Map() }
+  unplayable = unplayable_tips(requests, recorded, first_open)
+  Plan { requests, recorded, first_open, unplayable, schedule, weeks: Map() }
 }
 
 // Returns the first week in which a call that was made played the recording.
@@ -148,36 +246,12 @@ pub fn Plan.is_done_before(self, id: Name, week: Week) -> Bool {
 
   // A corrected date can leave a call outside its window. That shouldn't cost the farmer the rest
   // of the season's advice.
-  not @has_call_left(tip, week) and @was_heard_before(id, tip, week)
+  not @could_still_play(id, tip, week) and was_heard_before(id, tip, week, @requests, @recorded)
 }
 
-// Says whether the tip's window has a call, in that week or a later one, that's still to come or
-// that played its recording.
-fn Plan.has_call_left(self, tip: Request, week: Week) -> Bool {
-  claim result == could_follow(tip, week, @recorded, @first_open)
-
-  start = max(week, @recorded.weeks_before(tip.opens))
-  for later in start..@recorded.weeks_before(tip.closes + 1) {
-    invariant every past in start..later {
-      past < @first_open and @recorded.slot(past) != :made(tip.recording)
-    }
-
-    if later >= @first_open or @recorded.slot(later) == :made(tip.recording) { return true }
-  }
-
-  false
-}
-
-// The string doesn't say which tip a call was for. If another tip with the recording was due that
-// day, the call is taken to be that one's, unless it came after this one's window.
-fn Plan.was_heard_before(self, id: Name, tip: Request, week: Week) -> Bool {
-  for heard, slot in @recorded.slots {
-    if heard >= week or slot != :made(tip.recording) { continue }
-    day = @recorded.day(heard)
-    if tip.closes < day or not has_rival(id, tip.recording, day, @requests) { return true }
-  }
-
-  false
+// Says whether a call from that week on could carry the tip. None could if it can never be played.
+fn Plan.could_still_play(self, id: Name, tip: Request, week: Week) -> Bool {
+  not @unplayable.has(id) and has_call_left(tip, week, @recorded, @first_open)
 }
 
 // Says whether the tip could still be played in that week or a later one. A tip that's done, or was
@@ -185,7 +259,7 @@ fn Plan.was_heard_before(self, id: Name, tip: Request, week: Week) -> Bool {
 // turn.
 pub fn Plan.is_pending(self, id: Name, week: Week) -> Bool {
   if @weeks.get(id) is some(scheduled) { return scheduled >= week }
-  @requests.get(id) is some(tip) and not tip.is_done and @has_call_left(tip, week)
+  @requests.get(id) is some(tip) and not tip.is_done and @could_still_play(id, tip, week)
 }
 
 // Returns a tip that has to be played before this one can go in that week, if there is one.
@@ -243,11 +317,30 @@ pub fn Plan.can_displace(self, tip: Request, week: Week) -> Bool {
     and @tips_needing(week, tip.priority).is_empty()
 }
 
+proof fn done_is_not_lost(plan: Plan, id: Name, week: Week) {
+  claim if plan.is_done_before(id, week) {
+    not is_lost(id, plan.unplayable, plan.requests, plan.recorded, plan.first_open)
+  }
+
+  if plan.weeks.get(id) is some(placed) {
+    prove could_follow(plan.requests[id], placed, plan.recorded, plan.first_open)
+  }
+}
+
 // Schedules a tip for that week, in the same call as any others that have its recording.
 pub fn Plan.place(edit self, id: Name, week: Week) {
   require @can_place(id, week)
   claim @weeks.get(id) == week
   claim identical(self, Plan { ..old self, schedule: @schedule, weeks: @weeks })
+
+  prove every earlier in @requests[id].after {
+    not is_lost(earlier, @unplayable, @requests, @recorded, @first_open)
+  } by {
+    done_is_not_lost(self, earlier, week)
+  }
+
+  prove not @unplayable.has(id)
+  prove every past in 0..=week { could_follow(@requests[id], past, @recorded, @first_open) }
 
   if @schedule.slot(week) is :empty {
     if week >= @schedule.slots.size { @schedule.slots.grow_to(week + 1, :empty) }

@@ -76,6 +76,25 @@ def chain_behind(tips, id):
     return set(tips[id]["after"]).union(*(chain_behind(tips, earlier) for earlier in tips[id]["after"]))
 
 
+def can_never_be_played(id, tips, plantings, done, schedule, today):
+    def is_due(tip, day):
+        return tip["crop"] in plantings and tip["from_day"] <= (day - plantings[tip["crop"]]).days <= tip["to_day"]
+
+    def is_lost(earlier):
+        tip = tips[earlier]
+        if tip["crop"] not in plantings:
+            return True
+        closes = days_after(plantings[tip["crop"]], tip["to_day"])
+        rivals = [other for name, other in tips.items() if name != earlier and other["recording"] == tip["recording"]]
+        days = [days_after(schedule.first_call, 7 * week) for week in range(80)]
+        made = [day for day, call in zip(days, schedule.slots) if call == Call(tip["recording"], made=True)]
+        was_heard = any(day > closes or not any(is_due(other, day) for other in rivals) for day in made)
+        has_call = any(is_due(tip, day) and (day >= today or day in made) for day in days)
+        return earlier not in done and not was_heard and (not has_call or any(map(is_lost, tip["after"])))
+
+    return any(map(is_lost, tips[id]["after"]))
+
+
 def check(tips, plantings, marked, report, today):
     schedule = read_schedule(report["schedule"])
     played = {days_after(schedule.first_call, 7 * week): call for week, call in enumerate(schedule.slots) if call}
@@ -103,7 +122,8 @@ def check(tips, plantings, marked, report, today):
                 opens, closes = (days_after(plantings[needed["crop"]], needed[end]) for end in ("from_day", "to_day"))
                 heard = [when for when, call in played.items() if call == Call(needed["recording"], made=True)]
                 later = [days_after(day, count) for count in range(0, (closes - day).days + 1, 7)]
-                assert not any(when >= opens and (when >= today or when in heard) for when in later)
+                if any(when >= opens and (when >= today or when in heard) for when in later):
+                    assert can_never_be_played(earlier, tips, plantings, done, schedule, today)
                 assert any(when < day and (when > closes or when not in days.values()) for when in heard)
 
 
@@ -134,20 +154,21 @@ def check_priorities(tips, farmer, report, today):
     """Checks that no tip of a farmer with no past calls is left out for less important advice."""
     rank = {id: PRIORITIES.index(farmer["priorities"].get(id, tip["priority"])) for id, tip in tips.items()}
     days = {id: date.fromisoformat(call["date"]) for call in report["calls"] for id in call["tips"]}
-    first_call = read_schedule(farmer["schedule"]).first_call
+    schedule = read_schedule(report["schedule"])
     done = report.get("done", [])
     left_out = {omitted["tip"]: omitted for omitted in report["omitted"]}
+    awaited = [id for id in left_out if not can_never_be_played(id, tips, farmer["plantings"], done, schedule, today)]
     for id, omitted in left_out.items():
         assert omitted.get("priority", "normal") == PRIORITIES[rank[id]]
         important = [other for other in days if rank[other] >= rank[id]]
         well_used = {days[used] for other in important for used in {other} | chain_behind(tips, other) if used in days}
         behind = chain_behind(tips, id)
         for week in range(70):
-            day = days_after(first_call, 7 * week)
+            day = days_after(schedule.first_call, 7 * week)
             is_in_order = (
                 all(earlier in days or earlier in done for earlier in tips[id]["after"])
                 and all(days[earlier] < day for earlier in behind if earlier in days)
-                and all(left_out[earlier]["useful_to"] < str(day) for earlier in behind if earlier in left_out)
+                and all(left_out[earlier]["useful_to"] < str(day) for earlier in behind if earlier in awaited)
             )
             if day >= today and omitted["useful_from"] <= str(day) <= omitted["useful_to"] and is_in_order:
                 assert day in well_used

@@ -88,6 +88,95 @@ proof fn same_calls_left(
   }
 }
 
+// The calls that are shown as made are the recorded ones, which is where the planner looks.
+proof fn same_calls_heard(
+  plan: Plan,
+  calls: [Call],
+  tips: Catalog,
+  plantings: Map<Name, Date>,
+  done: [Text],
+  id: Name,
+  week: Week,
+) {
+  require is_shown(plan, calls, tips, plantings, done)
+  claim if plan.requests.get(id) is some(request) {
+    tips.tips.get(id) is some(tip)
+      and plantings.get(tip.crop) is some(planted)
+      and was_heard_before(id, request, week, plan.requests, plan.recorded) == any call in calls {
+        call.date.day_number() < plan.schedule.day(week)
+          and rules.is_heard_in(call, id, tip, planted, tips, plantings)
+      }
+  }
+
+  prove every call in calls {
+    if call.status is :made {
+      any heard, slot in plan.recorded.slots {
+        slot == :made(call.recording) and call.date.day_number() == plan.recorded.day(heard)
+      }
+    }
+  }
+
+  if plan.requests.get(id) is some(tip) {
+    prove every heard, _ in plan.recorded.slots {
+      day = plan.recorded.day(heard)
+      has_rival(id, tip.recording, day, plan.requests)
+        == rules.is_another_due(id, tip.recording, day, tips, plantings)
+    } by {
+      rival_is_due(plan.requests, tips, plantings, id, tip.recording, plan.recorded.day(heard))
+    }
+  }
+}
+
+proof fn same_tips_unplayable(
+  plan: Plan,
+  calls: [Call],
+  tips: Catalog,
+  plantings: Map<Name, Date>,
+  done: [Text],
+  today: Date,
+  id: Name,
+) {
+  require is_shown(plan, calls, tips, plantings, done) and is_open_from(plan, today)
+  decreases tips.prerequisites.position(id) else 0
+  claim if plan.requests.has(id) {
+    plan.unplayable.has(id)
+      == rules.can_never_be_played(id, plan.schedule, calls, tips, plantings, done, today)
+  }
+
+  if plan.requests.get(id) is some(own) {
+    prove every earlier in own.after {
+      is_lost(earlier, plan.unplayable, plan.requests, plan.recorded, plan.first_open)
+        == if tips.tips.get(earlier) is some(tip) and plantings.get(tip.crop) is some(planted) {
+          not done.has(earlier)
+            and not (any call in calls {
+              rules.is_heard_in(call, earlier, tip, planted, tips, plantings)
+            })
+            and (not rules.has_call_left(
+              tip,
+              planted,
+              rules.day_of_slot(plan.schedule, 0),
+              plan.schedule,
+              today,
+            )
+              or rules.can_never_be_played(
+                earlier, plan.schedule, calls, tips, plantings, done, today,
+              ))
+        } else {
+          true
+        }
+    } by {
+      same_tips_unplayable(plan, calls, tips, plantings, done, today, earlier)
+      same_calls_left(plan, tips, plantings, today, earlier, 0)
+      same_calls_heard(plan, calls, tips, plantings, done, earlier, plan.recorded.slots.size)
+      prove every call in calls {
+        if call.status is :made {
+          call.date.day_number() < plan.schedule.day(plan.recorded.slots.size)
+        }
+      }
+    }
+  }
+}
+
 // The planner's test of order is neither looser nor stricter than the rule.
 proof fn done_is_covered(
   plan: Plan,
@@ -113,25 +202,8 @@ proof fn done_is_covered(
 
   shown_where_placed(plan, calls, id)
   same_calls_left(plan, tips, plantings, today, id, week)
-
-  // The calls that are shown as made are recorded ones, which is where the planner looks.
-  prove every call in calls {
-    if call.status is :made {
-      any heard, slot in plan.recorded.slots {
-        slot == :made(call.recording) and call.date.day_number() == plan.recorded.day(heard)
-      }
-    }
-  }
-
-  if plan.requests.get(id) is some(tip) {
-    prove every heard, _ in plan.recorded.slots {
-      day = plan.recorded.day(heard)
-      has_rival(id, tip.recording, day, plan.requests)
-        == rules.is_another_due(id, tip.recording, day, tips, plantings)
-    } by {
-      rival_is_due(plan.requests, tips, plantings, id, tip.recording, plan.recorded.day(heard))
-    }
-  }
+  same_calls_heard(plan, calls, tips, plantings, done, id, week)
+  same_tips_unplayable(plan, calls, tips, plantings, done, today, id)
 }
 
 proof fn shown_in_order(
@@ -346,6 +418,7 @@ proof fn pending_is_not_over(
 
   shown_where_placed(plan, calls, id)
   same_calls_left(plan, tips, plantings, today, id, week)
+  same_tips_unplayable(plan, calls, tips, plantings, done, today, id)
   if plan.weeks.get(id) is some(placed) and placed >= week {
     prove could_follow(plan.requests[id], placed, plan.recorded, plan.first_open)
   }
