@@ -849,3 +849,62 @@ test "a tip after an unplanted crop's holds nothing up, but one after a crowded-
 
     `
 }
+
+// Returns the maize and cassava tips, and that many recordings that both crops share all year. All
+// are high, so that the follow-up list has any that's left out.
+fn with_all_year_tips(recording_count: Int) -> Text {
+  var more = `
+    "cassava-stems": {"crop": "cassava", "recording": "STEMS", "from_day": -14, "to_day": 0},
+    "cassava-gaps": {"crop": "cassava", "recording": "GAPS", "from_day": 14, "to_day": 28, "after": ["cassava-stems"]},
+    "cassava-weed": {"crop": "cassava", "recording": "WEED", "from_day": 14, "to_day": 28}
+    `
+  for n in 0..recording_count {
+    for crop in ["maize", "cassava"] {
+      more += ", {tip_entry("{crop}-any-{n}", crop, "ANY{n}", 0, 365)}"
+    }
+  }
+
+  all_high("{maize_tips.trim().trim_suffix("}")}, {more}}")
+}
+
+fn tip_entry(id: Str, crop: Str, recording: Str, from_day: Int, to_day: Int) -> Text {
+  window = "\"from_day\": {from_day}, \"to_day\": {to_day}"
+  "\"{id}\": \{\"crop\": \"{crop}\", \"recording\": \"{recording}\", {window}}"
+}
+
+fn all_high(catalog: Str) -> Text { catalog.replace(`"crop"`, `"priority": "high", "crop"`) }
+
+test "a tip with a deadline isn't lost to ones that could wait all year" {
+  entries = `
+    "amina": {"plantings": {"cassava": "2027-04-05", "maize": "2027-05-08"}, "first_call": "2027-03-22"}
+    `
+
+  expect run_with(entries, ["--today", "2027-03-22", "--follow-up"], with_all_year_tips(10)) == 0
+  expect Stdout.out == ""
+}
+
+test "a tip that can never be played doesn't cost the others their room" {
+  entries = `
+    "bola": {"plantings": {"cassava": "2027-03-21", "maize": "2027-04-17"}, "first_call": "2027-03-22"}
+    `
+
+  expect run_with(entries, ["--today", "2027-03-22", "--follow-up"], with_all_year_tips(12)) == 0
+  expect Stdout.out == "bola: cassava-gaps, useful 2027-04-04 to 2027-04-18.\n"
+}
+
+test "a rerun doesn't swap a string that fits every tip for one that fits less" {
+  var listed = List<Text>()
+  for n in 0..6 {
+    listed.push(tip_entry("maize-{n}", "maize", "S{n}", 0, 77))
+    listed.push(tip_entry("cassava-{n}", "cassava", "S{n}", 42, 77))
+    listed.push(tip_entry("other-{n}", "maize", "O{n}", 0, 84))
+  }
+
+  entries = `
+    "chidi": {"plantings": {"maize": "2027-04-05", "cassava": "2027-04-05"}, "schedule": "CS1;2027-04-05;O0*,O1,O2,O3,O4,O5,S0,S1,S2,S3,S4,S5"}
+    `
+
+  catalog = all_high("\{{listed.join(", ")}}")
+  expect run_with(entries, ["--today", "2027-04-06", "--follow-up"], catalog) == 0
+  expect Stdout.out == ""
+}
