@@ -562,3 +562,72 @@ test "a tip that can never be played costs the others no more than if its window
 
   if is_chain { expect gone_past >= 100 }
 }
+
+// Gives each tip the first week that its window and its order allow, of those that play its
+// recording or could.
+fn Season.first_weeks(self, could_play: fn(Recording, Int) -> Bool) -> List<Int?> {
+  var weeks = List<Int?>()
+  for own in @tips {
+    weeks.push(@all_weeks().first_where(week => {
+      own.needs_call()
+        and own.opens <= 7 * week <= own.closes
+        and (if @is_past(week) {
+          @was_heard(own.recording, week)
+        } else {
+          could_play(own.recording, week)
+        })
+        and @is_in_order(own, week, weeks)
+    }))
+  }
+
+  weeks
+}
+
+// Tries every way to give each wanted tip a past call, or one to come that's all its own.
+fn Season.fits_a_call_each(self, is_wanted: [Bool], weeks: List<Int?> = []) -> Bool {
+  if weeks.size == @tips.size { return true }
+  if not is_wanted[weeks.size] { return @fits_a_call_each(is_wanted, weeks + [none]) }
+  @all_weeks().any(week => {
+    (@is_past(week) or not weeks.has(week))
+      and @allows_next(weeks, week)
+      and @fits_a_call_each(is_wanted, weeks + [week])
+  })
+}
+
+test "even after a short search, if the playable tips fit with a call each, none is left out" {
+  set_time_limit(120s)
+  (has_priorities, has_done_tips) = each((false, false), (true, false), (true, true))
+  var despite_omissions = 0
+  for seed in 0..5000 {
+    var season = random_season(u64(seed), Limits { ..large, recordings: 2 + seed % 6 })
+    if has_priorities { season = season.with_priorities(u64(seed)) }
+    if has_done_tips { season = season.with_done_tips(u64(seed)) }
+
+    // These are the tips that would be played if every call to come were free for each of them.
+    is_playable = season.first_weeks((_, _) => true).map(week => week is not none)
+    if not season.fits_a_call_each(is_playable) { continue }
+    made = season.planned(1 + seed % 3)
+    expect season.weeks_in(made).map(week => week is not none) == is_playable
+    if not made.is_search_complete and not made.omitted.is_empty() { despite_omissions += 1 }
+  }
+
+  expect despite_omissions >= 100
+}
+
+test "even after a short search, a rerun fits no less than the string's own calls would" {
+  set_time_limit(120s)
+  limits = each(large, crowded)
+  for seed in 0..2000 {
+    var season = random_season(u64(seed), limits).with_priorities(u64(seed))
+
+    // Most strings are a best plan. Since then, tips may have been marked as done, or calls missed.
+    if seed % 4 > 0 { season.slots = season.planned(1000).plan.schedule.slots }
+    if seed % 4 == 2 { season = season.with_done_tips(u64(seed)) }
+    if seed % 4 == 3 { season.today += 7 }
+
+    kept = season.first_weeks((recording, week) => season.slots.get(week) == :planned(recording))
+    weeks = season.weeks_in(season.planned(1 + seed % 3))
+    expect season.allows(kept) and season.allows(weeks)
+    expect season.cost(weeks).0 <= season.cost(kept).0
+  }
+}

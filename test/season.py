@@ -3,6 +3,7 @@
 
 The schedules are written, ten weeks of calls are made, every planting date is corrected, and the
 schedules are written again. Then a crowded season is planned with priorities, and again with done tips.
+Last, a season with room for every tip is planned at the search's limit.
 Give a number of farmers as the argument to try another size.
 """
 
@@ -199,6 +200,28 @@ def test_priorities(farmer_count, done_count):
     assert visits and run_program(today, "--follow-up") == sorted(visits, key=lambda visit: visit["useful_to"])
 
 
+def test_room_for_all(farmer_count):
+    """Advice that can wait all year costs no tip, where the example's would fit with a call each."""
+    example = json.loads((Path(__file__).resolve().parent.parent / "example" / "tips.json").read_text())
+    tips = {id: {"after": []} | tip for id, tip in example.items()}
+    farmers = {
+        f"farmer-{n}": {
+            "plantings": {crop: days_after(START, rng.randrange(70)) for crop in ("maize", "cassava")},
+            "first_call": START,
+        }
+        for n in range(farmer_count)
+    }
+    unshared = {id: tip | {"recording": f"R{n}"} for n, (id, tip) in enumerate(tips.items())}
+    farmers = {name: farmers[name] for name, report in run(unshared, farmers, START).items() if not report["omitted"]}
+    assert len(farmers) >= farmer_count // 4
+
+    for n in range(14):
+        for crop in ("maize", "cassava"):
+            tips[f"{crop}-any-{n}"] = {"crop": crop, "recording": f"ANY{n}", "from_day": 0, "to_day": 365, "after": []}
+    for report in run(tips, farmers, START).values():
+        assert not report["is_search_complete"] and not report["omitted"]
+
+
 def test_against_the_old_writer():
     tips = {
         "maize": {"crop": "maize", "recording": "MAIZE", "from_day": 10, "to_day": 20, "after": []},
@@ -223,3 +246,4 @@ farmer_count = int(sys.argv[1]) if len(sys.argv) > 1 else 500
 test_season(farmer_count)
 test_priorities(farmer_count, done_count=0)
 test_priorities(farmer_count, done_count=10)
+test_room_for_all(farmer_count // 5)
