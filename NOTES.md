@@ -16,9 +16,12 @@
 10. The follow-up list has every left-out high tip whose window ends today or later, once for each farmer, and nothing else.
 11. No string goes out for a farmer whose past calls we weren't given.
 12. No tip waits for one that can never be played.
+13. If a farmer's playable tips all fit with a call each, they get them all, even where the search meets its limit. A tip is playable unless it's done, no call could carry it even if it were free, or it can never be played.
+14. A rerun never fits less than keeping the string's calls to come would, within windows and order. High tips count first, then normal, then low.
 
 ## Other rules
 - The best plan has the most high tips, then the most normal ones, then the most low ones, then the fewest calls, and then the earliest advice. Each tip counts at its own priority, also when it shares a call, is a replay or has others depending on it. Priority doesn't bend a window or the order, or change the past.
+- Where the search meets its limit, another plan replaces its own only by fitting more. So a rerun may still move calls, and a plan that fits every tip may have more calls than it needs.
 - A farmer's priorities replace the tips' own, for that farmer alone. One for a crop that they haven't planted has no effect, and one for a tip that doesn't exist gets the farmer refused. A priority other than high, normal or low makes its file wrong.
 - A left-out tip is shown with its priority, unless that's normal. If a call that it could use has only less important tips, the reason names a scheduled tip that depends on one of them and is at least as important as the left-out one: the one played first, and then the first in TIPS.
 - A tip is "needed" by every tip that depends on it, even one that could have gone ahead without it, as after a replay or through a done tip.

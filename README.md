@@ -97,7 +97,12 @@ A farmer is refused only for giving both or neither of `schedule` and `first_cal
 - That a tip which was heard isn't repeated without cause.
 - That planning ends.
 - That the plan is the best one, where the search doesn't meet its limit. A model looks for a better one in seasons of up to 14 tips and 12 weeks, and of up to 8 tips with very long windows. In a year of about 80 tips, the plan is only compared with one that's known to fit them all.
+- The two things below that hold at the search's limit. A model checks them in random seasons of up to 14 tips, with the search cut to three drafts or fewer.
 
-**The search has a limit.** Where many windows overlap, it keeps only its 1,000 most promising drafts each week. If that leaves a tip out, and the farmer's tips aren't all of one priority, it searches again, favoring the important ones, and keeps the better plan. The proved rules still hold, but a better plan may exist: even a high tip can be left out of a season that has room for every tip. `is_search_complete` is then false in the JSON, and the report says so if it left a tip out. The follow-up list doesn't say.
+**The search has a limit.** Where many windows overlap, it keeps only its 1,000 most promising drafts each week. If that leaves a tip out, it tries up to three more plans, and keeps the one that fits the most: a second search that favors the important tips, the calls that the string already has, and giving each call to the tip that can least afford to wait. So two things hold even there:
+- Set aside the tips that are done, that no call could carry even if it were free, or that can never be played. If all the rest would fit with a call each, none of them is left out.
+- A rerun never fits less than keeping the string's calls to come would, within windows and order. High tips count first, then normal, then low.
+
+The proved rules hold too, but a better plan may exist. It may have fewer calls, and even a high tip can be left out of a season whose tips all fit only by sharing calls. `is_search_complete` is then false in the JSON, and the report says so if it left a tip out. The follow-up list doesn't say.
 
 In generated seasons of 15 tips a crop, farmers with two crops and windows of one to three weeks didn't meet the limit, and took 1 or 2 ms each. With three or four crops, priorities and windows of two to six weeks, all of them met it, and took 10 to 45 ms.

@@ -1,6 +1,7 @@
 // A finished plan, with the reason for each tip that it leaves out.
 import time { Date }
 import ./catalog { Name, Priority, Request }
+import ./deadlines
 import ./plan { Plan }
 import ./rules
 import ./schedule { Recording, Schedule, Week }
@@ -73,15 +74,18 @@ pub fn Calendar.new(
   proposal = search.propose(plan, max_drafts, :urgency)
   settle(edit plan, proposal.calls)
 
-  // Going by urgency fits the most tips, but may drop one that a more important tip depends on.
-  if not proposal.is_complete
-      and requests.any((id, _) => plan.needs_call(id))
-      and priorities_differ(requests) {
-    var other = copy plan
-    other.keep_only_past()
-    second = search.propose(other, max_drafts, :priority)
-    settle(edit other, second.calls)
-    if tip_counts(other) > tip_counts(plan) { plan = other }
+  // The search may have dropped the draft that fits the most.
+  if not proposal.is_complete and requests.any((id, _) => plan.needs_call(id)) {
+    var past = copy plan
+    past.keep_only_past()
+
+    // Going by urgency may drop a tip that a more important one depends on.
+    if priorities_differ(requests) {
+      settle_if_better(edit plan, search.propose(past, max_drafts, :priority).calls)
+    }
+
+    settle_if_better(edit plan, planned_calls(recorded))
+    settle_if_better(edit plan, planned_calls(deadlines.propose(past)))
   }
 
   omitted = left_out_of(plan)
@@ -100,6 +104,13 @@ spec fn is_full(plan: Plan) -> Bool {
   }
 }
 
+// No left-out tip could have a free call, or take over one from less important tips.
+spec fn is_settled(plan: Plan) -> Bool {
+  is_full(plan) and every id, tip in plan.requests {
+    every week: Week { not plan.needs_call(id) or not plan.can_displace(tip, week) }
+  }
+}
+
 fn priorities_differ(requests: Map<Name, Request>) -> Bool {
   Set.of(requests.filter_map((_, tip) => if tip.is_done { none } else { tip.priority })).size > 1
 }
@@ -109,14 +120,21 @@ fn tip_counts(plan: Plan) -> List<Int> {
   Priority.all.map(priority => plan.weeks.count((id, _) => plan.requests[id].priority == priority))
 }
 
-// Gives the plan a search's calls. One that dropped drafts may have kept the wrong tips, so
-// more important ones then take over calls.
+// Changes to the plan that these calls lead to, if that fits more.
+fn settle_if_better(edit plan: Plan, calls: [(Week, Recording)]) {
+  claim has_same_start(plan, old plan)
+  claim if is_settled(old plan) { is_settled(plan) }
+
+  var other = copy plan
+  settle(edit other, calls)
+  if tip_counts(other) > tip_counts(plan) { plan = other }
+}
+
+// Gives the plan these calls. Unless a complete search chose them, they may be for the wrong tips,
+// so more important ones then take over calls.
 fn settle(edit plan: Plan, calls: [(Week, Recording)]) {
   claim has_same_start(plan, old plan)
-  claim is_full(plan)
-  claim every id, tip in plan.requests {
-    every week: Week { not plan.needs_call(id) or not plan.can_displace(tip, week) }
-  }
+  claim is_settled(plan)
 
   set_calls(edit plan, calls)
 
@@ -163,15 +181,20 @@ fn better_call(plan: Plan) -> (Week, Recording)? {
   none
 }
 
-// Returns the plan's calls, with another recording in one week.
-fn calls_with(plan: Plan, changed: Week, replacement: Recording) -> List<(Week, Recording)> {
+// Returns the calls that aren't marked as made, in order.
+fn planned_calls(schedule: Schedule) -> List<(Week, Recording)> {
   var calls = List<(Week, Recording)>()
-  for week, slot in plan.schedule.slots {
-    :planned(recording) = slot else continue
-    calls.push((week, if week == changed { replacement } else { recording }))
+  for week, slot in schedule.slots {
+    if slot is :planned(recording) { calls.push((week, recording)) }
   }
 
   calls
+}
+
+// Returns the plan's calls, with another recording in one week.
+fn calls_with(plan: Plan, changed: Week, replacement: Recording) -> List<(Week, Recording)> {
+  planned_calls(plan.schedule)
+    .map(((week, recording)) => (week, if week == changed { replacement } else { recording }))
 }
 
 fn left_out_of(plan: Plan) -> Map<Name, Reason> {

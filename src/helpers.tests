@@ -25,7 +25,7 @@ pub fn tip(
     opens: day(opens).day_number(),
     closes: day(closes).day_number(),
     after,
-    prerequisites: after + indirectly_after,
+    prerequisites: Set.of(after + indirectly_after).keys(),
     priority,
     is_done: false,
   }

@@ -4,6 +4,7 @@ import random
 import tasks
 import ./calendar { Calendar, Reason }
 import ./catalog { Name, Priority, Request }
+import ./deadlines
 import ./helpers { day, recorded, tip }
 import ./schedule { Recording, Slot }
 
@@ -612,6 +613,35 @@ test "even after a short search, if the playable tips fit with a call each, none
   }
 
   expect despite_omissions >= 100
+}
+
+// A search often makes up for a slip in the deadlines, so this tries them without one. The windows
+// are long and the tips depend on several others, so that it's the order that makes a tip urgent.
+test "going by deadlines alone fits the playable tips, if they fit with a call each" {
+  set_time_limit(120s)
+  var fitted = 0
+  for seed in 0..20_000 {
+    var season = random_season(u64(seed), Limits { ..large, tips: 9, weeks: 8, days: 21 })
+    var rng = random.new(~u64(seed))
+    for at in 0..season.tips.size {
+      edit own = season.tips[at]
+      own.opens = rng.below(7 + 5 * at) - 7
+      own.closes = min(own.opens + rng.below(56), 55)
+      own.is_done = rng.below(5) == 0
+      if at > 0 and rng.below(2) == 0 { own.after.push_unique(at - 1) }
+    }
+
+    is_playable = season.first_weeks((_, _) => true).map(week => week is not none)
+    if not season.fits_a_call_each(is_playable) { continue }
+    var past = season.planned(1).plan
+    past.keep_only_past()
+    slots = deadlines.propose(past).slots
+    weeks = season.first_weeks((recording, week) => slots.get(week) == :planned(recording))
+    expect weeks.map(week => week is not none) == is_playable
+    fitted += 1
+  }
+
+  expect fitted >= 10_000
 }
 
 test "even after a short search, a rerun fits no less than the string's own calls would" {

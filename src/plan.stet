@@ -380,15 +380,16 @@ pub fn Plan.end(self) -> Week {
   end
 }
 
-// Gives each tip that needs a call the first one before `end` that it can use.
-pub fn Plan.fill(edit self, end: Week) {
+// Gives each tip that needs a call the first one before `end` that it can use. Those in `first`
+// get the first choice of each week, in that order.
+pub fn Plan.fill(edit self, end: Week, first: List<Name> = []) {
   claim identical(self, Plan { ..old self, schedule: @schedule, weeks: @weeks })
   claim every id, _ in old @weeks { @weeks.has(id) }
   claim every id, _ in @requests {
     every week in 0..end { not @can_place(id, week) }
   }
 
-  ids = @requests.keys()
+  ids = first + @requests.keys()
   for week in 0..end {
     for at, id in ids {
       invariant every other in ids {
