@@ -908,3 +908,25 @@ test "a rerun doesn't swap a string that fits every tip for one that fits less" 
   expect run_with(entries, ["--today", "2027-04-06", "--follow-up"], catalog) == 0
   expect Stdout.out == ""
 }
+
+test "a misspelled crop in TIPS gets a warning" {
+  catalog = maize_tips.replace(
+    `"maize", "recording": "ARMYWORM"`,
+    `"maise", "priority": "high", "recording": "ARMYWORM"`,
+  )
+  entries = `
+    "amina": {"plantings": {"maize": "2027-04-05"}, "first_call": "2027-04-05"}
+    `
+
+  expect run_with(entries, ["--today", "2027-04-05"], catalog) == 0
+  expect Stdout.out == `
+    amina: CS1;2027-04-05;MAIZE_PLANT,NPK,WEED,-,UREA
+      2027-04-05  planned  MAIZE_PLANT  maize-plant
+      2027-04-12  planned  NPK          maize-npk
+      2027-04-19  planned  WEED         maize-weed
+      2027-05-03  planned  UREA         maize-urea
+
+    `
+  expect Log.lines
+    == [`crop-calendar: no farmer has planted "maise", so nobody gets maize-armyworm`]
+}
