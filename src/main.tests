@@ -1,4 +1,5 @@
 // These tests run main on a fake disk, with the real Python reader.
+import random
 import system { FakeDisk, FakeEnv, FakeLog, FakeStdout }
 import tasks
 import ./farm { Farm }
@@ -286,6 +287,52 @@ test "from the files to the last word printed, a random farm gets what the model
     expect everything.count("(high priority)") >= 10 and everything.count("(low priority)") >= 10
     if limits == model.crowded { expect everything.count("(needed for") >= 10 }
   }
+}
+
+test "each crop that nobody has planted gets one warning, which names all its tips" {
+  options: List<Text> = each([], ["--json"], ["--follow-up"], ["--follow-up", "--json"])
+  crops: List<Text> = ["maize", "maise", "cassava", "yam"]
+  for seed in 0..200 {
+    var rng = random.new(u64(seed)), listed = List<Text>(), tips_of = Map<Text, List<Text>>()
+    for n in reverse 0..rng.below(7) {
+      crop = crops[rng.below(crops.size)]
+      listed.push(tip_entry("tip-{n}", crop, "A", 0, 6))
+      tips_of.get_or_insert(crop, []).push("tip-{n}")
+    }
+
+    // Some farmers are refused, for a crop that has no tips or for giving no calls.
+    var entries = List<Text>(), planted = List<Text>(), refused_count = 0
+    for n in 0..rng.below(4) {
+      own = crops.filter(_ => rng.below(4) == 0)
+      calls = if rng.below(4) == 0 { "" } else { `, "first_call": "2027-04-05"` }
+      dates = own.map(crop => "\"{crop}\": \"2027-04-05\"").join(", ")
+      entries.push("\"farmer-{n}\": \{\"plantings\": \{{dates}}{calls}}")
+      planted.extend(own)
+      if calls == "" or not own.all(crop => tips_of.has(crop)) { refused_count += 1 }
+    }
+
+    warnings = tips_of.filter((crop, _) => not planted.has(crop)).map((crop, ids) => {
+      "crop-calendar: no farmer has planted \"{crop}\", so nobody gets {ids.join(", ")}"
+    })
+
+    Log.lines.clear()
+    catalog = "\{{listed.join(", ")}}"
+    exit_code = run_with(entries.join(", "), options + ["--today", "2027-04-05"], catalog)
+    expect exit_code == if refused_count > 0 { 1 } else { 0 }
+    expect Log.lines.size == warnings.size + refused_count
+    expect Log.lines[..warnings.size] == warnings
+  }
+}
+
+test "no crop gets a warning if a file or an option is wrong" {
+  (entries, today, catalog): (Text, Text, Text) = each(
+    (`"ada": {"plantings": {}, "first": 1}`, "2027-04-05", tips),
+    ("", "tomorrow", tips),
+    ("", "2027-04-05", tips.replace(`["maize-plant"]`, `["burn"]`)),
+  )
+
+  expect run_with(entries, ["--today", today], catalog) == 2
+  expect not Log.lines.any(line => line.contains("no farmer"))
 }
 
 // Changes one byte of the tips, or truncates them there.
