@@ -45,4 +45,5 @@
 - A farmer keeps the weekday of their first call.
 - A farmer has one planting date for each crop. List a second season as a crop of its own, which can share recordings.
 - A tip may depend on another crop's. It's left out for a farmer who hasn't planted that crop.
-- TIPS is refused if a tip depends on one that doesn't exist, tips depend on each other in a circle, or two crops differ only in case, spaces at the ends or how an accent is encoded. Any other misspelling is taken for a crop of its own. Either file is refused for an unknown field or a repeated name.
+- TIPS is refused if a tip depends on one that doesn't exist, tips depend on each other in a circle, or two crops differ only in case, spaces at the ends or how an accent is encoded. Any other misspelling is taken for a crop of its own, and gets a warning if no farmer has planted it. Either file is refused for an unknown field or a repeated name.
+- The warnings for crops that no farmer has planted come before any refusal, with the crops and their tips in the order of TIPS. With no farmers, every crop gets one.

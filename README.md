@@ -36,6 +36,10 @@ bola: CS1;2027-03-29;-,MAIZE_PLANT*,NPK*,WEED,-,UREA
 
 **TIPS** gives each tip a `crop`, a `recording` (capital letters, digits and `_`), and a window from `from_day` through `to_day`, in days after planting. `after` lists any tips that it depends on, and it's kept behind the ones that they depend on too. `priority` is `"high"`, `"normal"` or `"low"`, and normal if it's left out.
 
+A crop in TIPS that no farmer in FARMERS has planted may be misspelled, so it gets a line on standard error, whatever the output. A refused farmer's crops count as planted, and the exit code doesn't change.
+
+    crop-calendar: no farmer has planted "maise", so nobody gets maize-armyworm
+
 **FARMERS** gives each farmer their `plantings`, and either their current `schedule` or, if they're new, the date of their `first_call`. A farmer whose `first_call` is before today is refused, since a new string would erase any calls that they've had. If they really had none, give a `schedule` with no slots, such as `CS1;2027-04-05;`. To correct a planting date, change it and run again. `priorities`, such as `{"maize-armyworm": "high"}`, replaces those tips' priorities for that farmer alone.
 
 **`done`** in a farmer's entry, such as `["maize-seed", "maize-plant"]`, marks those tips as done for that farmer alone, as when they join after planting or get the advice on a visit. A done tip gets no call, and the tips that depend on it go ahead without it. Only the tips named are done, so those later tips still wait for any behind it that could yet be played. One for a crop that the farmer hasn't planted has no effect. Done tips are named only in this line, after the calls, or in JSON in a list called `done`, which is absent if there are none:
@@ -91,7 +95,7 @@ A farmer is refused only for giving both or neither of `schedule` and `first_cal
 
 **Only tested:**
 - The Python, and that it accepts the strings that are written.
-- Reading the files, refusing a misspelled crop or tips that depend on each other in a circle, finding today's date, printing and the exit codes.
+- Reading the files, refusing a misspelled crop or tips that depend on each other in a circle, the warning for a crop that nobody has planted, finding today's date, printing and the exit codes.
 - That the reasons are true, name no done tip, and name the right tip as needing a call, and that done tips are in the order of TIPS. On 3,000 random farms with and without priorities, and 6,000 with done tips too, and from the two files on, every word of the text, the JSON and the follow-up list is compared with a model's.
 - Gathering every farmer's follow-up tips into one list, and the order of those that end on the same day.
 - That a tip which was heard isn't repeated without cause.

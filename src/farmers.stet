@@ -26,6 +26,20 @@ pub Farmer is Json
 
 pub fn parse(source: [u8]) -> Map<Name, Farmer> { json.decode_strict<Map<Name, Farmer>>(source) }
 
+// Returns the crops that no farmer has planted, each with its tips, in the order of TIPS. No report
+// shows those tips, so a misspelled crop would otherwise go unnoticed.
+pub fn unplanted_crops(everyone: Map<Name, Farmer>, tips: Catalog) -> Map<Name, List<Name>> {
+  var planted = Set<Name>()
+  for _, farmer in everyone { planted.extend(farmer.plantings.keys()) }
+
+  var unplanted = Map<Name, List<Name>>()
+  for id, tip in tips.tips {
+    if not planted.has(tip.crop) { unplanted.get_or_insert(tip.crop, []).push(id) }
+  }
+
+  unplanted
+}
+
 // This farmer gets no new schedule, but the others still do.
 pub data Refusal { why: Text }
 

@@ -52,6 +52,10 @@ fn run(options: Options) -> u8 {
   everyone = read_farmers(options.farmers)
   today = options.today else time.date(Clock.now() + west_africa_offset)
 
+  for crop, ids in farmers.unplanted_crops(everyone, tips) {
+    warn("no farmer has planted \"{crop}\", so nobody gets {ids.join(", ")}")
+  }
+
   var exit_code: u8 = 0
   io.with_stdout(print => {
     var visits = List<Visit>()
@@ -78,9 +82,12 @@ fn run(options: Options) -> u8 {
   exit_code
 }
 
-// Prints the message on standard error, with any control characters escaped, and returns the code.
+// Prints the message on standard error, with any control characters escaped.
+fn warn(message: Str) { Log.line("crop-calendar: {system.unquoted_line(message)}") }
+
 fn report_error(exit_code: u8, message: Str) -> u8 {
-  io.report(exit_code, "crop-calendar: {system.unquoted_line(message)}")
+  warn(message)
+  exit_code
 }
 
 fn main() -> u8 {

@@ -753,7 +753,7 @@ test "an unknown done tip gets its farmer refused, and one for an unplanted crop
         It has to come after beans-sow, which is for a crop that this farmer hasn't planted.
 
     `
-  expect Log.lines[0].contains("maize-wed")
+  expect Log.lines[0].contains("beans") and Log.lines[1].contains("maize-wed")
 }
 
 test "a done list that's only a string is a wrong file" {
