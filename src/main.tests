@@ -977,3 +977,17 @@ test "a misspelled crop in TIPS gets a warning" {
   expect Log.lines
     == [`crop-calendar: no farmer has planted "maise", so nobody gets maize-armyworm`]
 }
+
+test "left-out tips with no deadline are explained promptly" {
+  any_time = List.filled_by(12, n => {
+    tip_entry("any-{n}", "maize", "ANY{n}", 0, 999_999).replace("}", `, "after": ["maize-plant"]}`)
+  })
+
+  catalog = "{maize_tips.trim().trim_suffix("}")}, {any_time.join(", ")}}"
+  late = `{"plantings": {"maize": "2027-04-05"}, "first_call": "2027-04-12"}`
+  var entries = List.filled_by(299, n => "\"f{n}\": {late}")
+  entries.push("\"f299\": {late.replace("}, ", `}, "priorities": {"any-11": "high"}, `)}")
+
+  expect run_with(entries.join(", "), ["--today", "2027-04-06", "--follow-up"], catalog) == 0
+  expect Stdout.out == "f299: any-11, useful 2027-04-05 to 4765-03-01.\n"
+}
