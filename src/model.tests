@@ -467,6 +467,38 @@ test "however long the windows are, the best plan is found promptly" {
   }
 }
 
+// Stretches about half of the windows to that day.
+fn Season.stretched(take self, seed: u64, closes: Int) -> Season {
+  var rng = random.new(~seed)
+  for edit own in @tips {
+    if rng.below(2) == 0 { own.closes = closes }
+  }
+
+  self
+}
+
+test "however a tip comes to be left out, the length of its window costs no time" {
+  var left_out_count = 0
+  for seed in 0..1000 {
+    var season = random_season(u64(seed), Limits { ..crowded, tips: 10 }).with_priorities(u64(seed))
+    if seed % 2 == 0 { season = season.with_done_tips(u64(seed)) }
+    if seed % 3 == 0 { season = season.as_chain(u64(seed)) }
+    max_drafts: Size = if seed % 5 == 0 { 1 } else { 1000 }
+    year = season.stretched(u64(seed), 365).planned(max_drafts)
+
+    // A test measures this limit in steps, and it has too few to look at each week of a window.
+    endless = season.stretched(u64(seed), 2_900_000)
+    made =
+      tasks.isolated(limits: tasks.Limits { cpu: :total(5ms) }, () => endless.planned(max_drafts))
+    if made.is_search_complete { expect made.plan.weeks == year.plan.weeks }
+    left_out_count += made.omitted.count(
+      (id, _) => made.plan.requests[id].closes > day(365).day_number()
+    )
+  }
+
+  expect left_out_count >= 100
+}
+
 // Says whether the plan that was made before tips were marked as done has one of the others, and
 // went past a tip behind it that can only now be played.
 fn Season.went_past_revived_tip(self, before: Season, weeks: [Int?]) -> Bool {
