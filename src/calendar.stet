@@ -214,15 +214,24 @@ fn reason_for(tip: Request, plan: Plan) -> Reason {
   end = plan.schedule.weeks_before(tip.closes + 1)
   if end <= start { return :no_call_day }
 
-  // A call that was made is of use only if it played this tip's recording.
-  var usable = List<Week>()
-  for week in start..end {
-    if week >= plan.first_open or plan.schedule.slot(week) == :made(tip.recording) {
-      usable.push(week)
-    }
+  var last = end - 1
+  while not is_usable(tip, last, plan) {
+    if last == start { return :too_late }
+    last -= 1
   }
 
-  last = usable.last() else return :too_late
   if plan.first_awaited(tip, last) is some(id) { return :needs(id) }
-  :crowded(usable.filter(week => plan.first_awaited(tip, week) is none))
+
+  // The last week is taken, so the window is no longer than the schedule.
+  var taken = List<Week>()
+  for week in start..=last {
+    if is_usable(tip, week, plan) and plan.first_awaited(tip, week) is none { taken.push(week) }
+  }
+
+  :crowded(taken)
+}
+
+// A call that was made is of use only if it played this tip's recording.
+fn is_usable(tip: Request, week: Week, plan: Plan) -> Bool {
+  week >= plan.first_open or plan.schedule.slot(week) == :made(tip.recording)
 }

@@ -380,6 +380,30 @@ pub fn Plan.end(self) -> Week {
   end
 }
 
+// Returns the next week in which the window of a tip that needs a call opens or has closed, or
+// `end` if that's sooner.
+fn Plan.next_change(self, week: Week, end: Week) -> Week {
+  require week < end
+  claim week < result <= end
+  claim every id, tip in @requests {
+    if @needs_call(id) {
+      not (week < @schedule.weeks_before(tip.opens) < result)
+        and not (week < @schedule.weeks_before(tip.closes + 1) < result)
+    }
+  }
+
+  var next = end
+  for id, tip in @requests {
+    if not @needs_call(id) { continue }
+    opens = @schedule.weeks_before(tip.opens)
+    closed = @schedule.weeks_before(tip.closes + 1)
+    if week < opens < next { next = opens }
+    if week < closed < next { next = closed }
+  }
+
+  next
+}
+
 // Gives each tip that needs a call the first one before `end` that it can use. Those in `first`
 // get the first choice of each week, in that order.
 pub fn Plan.fill(edit self, end: Week, first: List<Name> = []) {
@@ -390,7 +414,12 @@ pub fn Plan.fill(edit self, end: Week, first: List<Name> = []) {
   }
 
   ids = first + @requests.keys()
-  for week in 0..end {
+  var week: Week = 0
+  while week < end {
+    invariant every other in ids {
+      every past in 0..week { not @can_place(other, past) }
+    }
+
     for at, id in ids {
       invariant every other in ids {
         every past in 0..week { not @can_place(other, past) }
@@ -399,6 +428,38 @@ pub fn Plan.fill(edit self, end: Week, first: List<Name> = []) {
       invariant every done in ids[..at] { not @can_place(done, week) }
 
       if @can_place(id, week) { @place(id, week) }
+    }
+
+    // After the last call, each week is like the one before until a window opens or closes.
+    if week >= max(@first_open, @schedule.slots.size) {
+      next = @next_change(week, end)
+      prove every id in ids {
+        every later in week..next { not @can_place(id, later) }
+      } by {
+        weeks_are_alike(self, id, week, later)
+      }
+
+      week = next
+    } else {
+      week += 1
+    }
+  }
+}
+
+proof fn weeks_are_alike(plan: Plan, id: Name, week: Week, later: Week) {
+  require max(plan.first_open, plan.schedule.slots.size) <= week <= later
+  require every other, tip in plan.requests {
+    if plan.needs_call(other) {
+      not (week < plan.schedule.weeks_before(tip.opens) <= later)
+        and not (week < plan.schedule.weeks_before(tip.closes + 1) <= later)
+    }
+  }
+
+  claim if plan.can_place(id, later) { plan.can_place(id, week) }
+
+  prove every other, tip in plan.requests {
+    if plan.needs_call(other) and could_follow(tip, week, plan.recorded, plan.first_open) {
+      could_follow(tip, later, plan.recorded, plan.first_open)
     }
   }
 }
