@@ -34,13 +34,17 @@ bola: CS1;2027-03-29;-,MAIZE_PLANT*,NPK*,WEED,-,UREA
 
 `--json` prints the same as a line of JSON for each farmer. Without `--today`, it's today in Nigeria. Use fresh strings from the phone service, since a past call that isn't marked as made is taken as missed.
 
-**TIPS** gives each tip a `crop`, a `recording` (capital letters, digits and `_`), and a window from `from_day` through `to_day`, in days after planting. `after` lists any tips that it depends on, and it's kept behind the ones that they depend on too. `priority` is `"high"`, `"normal"` or `"low"`, and normal if it's left out.
+**TIPS** gives each tip a `crop`, a `recording` (capital letters, digits and `_`), and a window from `from_day` through `to_day`, in days after planting. `after` lists any tips that it depends on, and it's kept behind the ones that they depend on too. `priority` is `"high"`, `"normal"` or `"low"`, and normal if it's left out. A tip with no deadline can have a `to_day` such as 999999.
+
+A string names only recordings, so **renaming a recording in mid-season forgets its past calls.** They stay in the string, but no longer count for its tips, which are played again or left out along with those that depend on them. Marking such a tip as done, for each farmer who heard it, avoids that.
 
 A crop in TIPS that no farmer in FARMERS has planted may be misspelled, so it gets a line on standard error, whatever the output. A refused farmer's crops count as planted, and the exit code doesn't change.
 
     crop-calendar: no farmer has planted "maise", so nobody gets maize-armyworm
 
 **FARMERS** gives each farmer their `plantings`, and either their current `schedule` or, if they're new, the date of their `first_call`. A farmer whose `first_call` is before today is refused, since a new string would erase any calls that they've had. If they really had none, give a `schedule` with no slots, such as `CS1;2027-04-05;`. To correct a planting date, change it and run again. `priorities`, such as `{"maize-armyworm": "high"}`, replaces those tips' priorities for that farmer alone.
+
+**A mistyped planting year isn't caught.** The farmer gets calls in that year, or none if it has passed, in place of those that were to come.
 
 **`done`** in a farmer's entry, such as `["maize-seed", "maize-plant"]`, marks those tips as done for that farmer alone, as when they join after planting or get the advice on a visit. A done tip gets no call, and the tips that depend on it go ahead without it. Only the tips named are done, so those later tips still wait for any behind it that could yet be played. One for a crop that the farmer hasn't planted has no effect. Done tips are named only in this line, after the calls, or in JSON in a list called `done`, which is absent if there are none:
 
@@ -99,7 +103,7 @@ A farmer is refused only for giving both or neither of `schedule` and `first_cal
 - That the reasons are true, name no done tip, and name the right tip as needing a call, and that done tips are in the order of TIPS. On 3,000 random farms with and without priorities, and 6,000 with done tips too, and from the two files on, every word of the text, the JSON and the follow-up list is compared with a model's.
 - Gathering every farmer's follow-up tips into one list, and the order of those that end on the same day.
 - That a tip which was heard isn't repeated without cause.
-- That planning ends.
+- That planning ends, and takes no longer for a left-out tip whose window has no real end.
 - That the plan is the best one, where the search doesn't meet its limit. A model looks for a better one in seasons of up to 14 tips and 12 weeks, and of up to 8 tips with very long windows. In a year of about 80 tips, the plan is only compared with one that's known to fit them all.
 - The two things below that hold at the search's limit. A model checks them in random seasons of up to 14 tips, with the search cut to three drafts or fewer.
 
