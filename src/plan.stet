@@ -321,10 +321,6 @@ proof fn done_is_not_lost(plan: Plan, id: Name, week: Week) {
   claim if plan.is_done_before(id, week) {
     not is_lost(id, plan.unplayable, plan.requests, plan.recorded, plan.first_open)
   }
-
-  if plan.weeks.get(id) is some(placed) {
-    prove could_follow(plan.requests[id], placed, plan.recorded, plan.first_open)
-  }
 }
 
 // Schedules a tip for that week, in the same call as any others that have its recording.
