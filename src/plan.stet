@@ -427,18 +427,19 @@ pub fn Plan.fill(edit self, end: Week, first: List<Name> = []) {
     }
 
     // After the last call, each week is like the one before until a window opens or closes.
-    if week >= max(@first_open, @schedule.slots.size) {
-      next = @next_change(week, end)
-      prove every id in ids {
-        every later in week..next { not @can_place(id, later) }
-      } by {
-        weeks_are_alike(self, id, week, later)
-      }
-
-      week = next
+    next = if week < max(@first_open, @schedule.slots.size) {
+      week + 1
     } else {
-      week += 1
+      @next_change(week, end)
     }
+
+    prove every id in ids {
+      every later in week..next { not @can_place(id, later) }
+    } by {
+      if later > week { weeks_are_alike(self, id, week, later) }
+    }
+
+    week = next
   }
 }
 
