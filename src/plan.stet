@@ -412,19 +412,9 @@ pub fn Plan.fill(edit self, end: Week, first: List<Name> = []) {
   ids = first + @requests.keys()
   var week: Week = 0
   while week < end {
-    invariant every other in ids {
-      every past in 0..week { not @can_place(other, past) }
-    }
+    invariant @is_full_before(ids, week)
 
-    for at, id in ids {
-      invariant every other in ids {
-        every past in 0..week { not @can_place(other, past) }
-      }
-
-      invariant every done in ids[..at] { not @can_place(done, week) }
-
-      if @can_place(id, week) { @place(id, week) }
-    }
+    @fill_week(ids, week)
 
     // After the last call, each week is like the one before until a window opens or closes.
     next = if week < max(@first_open, @schedule.slots.size) {
@@ -440,6 +430,27 @@ pub fn Plan.fill(edit self, end: Week, first: List<Name> = []) {
     }
 
     week = next
+  }
+}
+
+spec fn Plan.is_full_before(self, ids: [Name], end: Int) -> Bool {
+  every id in ids {
+    every week: Week { week >= end or not @can_place(id, week) }
+  }
+}
+
+fn Plan.fill_week(edit self, ids: [Name], week: Week) {
+  proved require @is_full_before(ids, week)
+  claim identical(self, Plan { ..old self, schedule: @schedule, weeks: @weeks })
+  claim every id, _ in old @weeks { @weeks.has(id) }
+  claim @is_full_before(ids, week + 1)
+
+  for at, id in ids {
+    invariant every placed, _ in old @weeks { @weeks.has(placed) }
+    invariant @is_full_before(ids, week)
+    invariant every done in ids[..at] { not @can_place(done, week) }
+
+    if @can_place(id, week) { @place(id, week) }
   }
 }
 
