@@ -412,6 +412,7 @@ pub fn Plan.fill(edit self, end: Week, first: List<Name> = []) {
   ids = first + @requests.keys()
   var week: Week = 0
   while week < end {
+    // The weeks that were skipped are full too.
     invariant @is_full_before(ids, week)
 
     @fill_week(ids, week)
