@@ -1,16 +1,35 @@
 // These tests run main on a fake disk, with the real Python reader.
 import random
 import system { FakeDisk, FakeEnv, FakeLog, FakeStdout }
-import tasks
 import ./farm { Farm }
-import ./helpers
 import ./model
-import ./old_reader { OldReader }
+import ./tests/inputs
 
 with Env = FakeEnv.new(),
   Fs, Disk = FakeDisk.new(),
   Log = FakeLog.new(),
   Stdout, Console = FakeStdout.new()
+
+// `messages` are the lines on standard error.
+pub data Ran { exit_code: u8, output: Text, messages: List<Text> }
+
+// Runs the command on files that have these entries.
+pub fn run_command(tip_entries: Str, farmer_entries: Str, options: Str) -> Ran {
+  run_on_files(inputs.object(tip_entries), inputs.object(farmer_entries), options)
+}
+
+pub fn run_on_files(tips_file: Str, farmers_file: Str, options: Str) -> Ran {
+  with Env = FakeEnv.new(),
+      Fs, Disk = FakeDisk.new(),
+      Log = FakeLog.new(),
+      Stdout, Console = FakeStdout.new() {
+    Fs.files["tips"] = copy tips_file.bytes
+    Fs.files["farmers"] = copy farmers_file.bytes
+    Env.arguments = "{options} tips farmers".words().map(word => "{word}")
+    exit_code = main()
+    Ran { exit_code, output: Stdout.out.utf8() else panic("it's text"), messages: Log.lines }
+  }
+}
 
 const tips = `
   {
@@ -65,55 +84,6 @@ test "--json prints a line for each farmer" {
     ].join("")
 }
 
-test "a farmer whose entry is wrong doesn't stop the others" {
-  (entry, why) = each(
-    (`{"plantings": {}}`, "give either a schedule or a first_call"),
-    (
-      `{"plantings": {}, "first_call": "2027-04-05", "schedule": "CS1;2027-04-05;A*"}`,
-      "give either a schedule or a first_call",
-    ),
-    (
-      `{"plantings": {"maze": "2027-04-06"}, "first_call": "2027-04-06"}`,
-      "there are no tips for the crop maze",
-    ),
-    (
-      `{"plantings": {"maize": "9999-12-31"}, "first_call": "2027-04-06"}`,
-      "the window of maize-weed is outside the years 0 to 9999",
-    ),
-    (
-      `{"plantings": {}, "schedule": "CS1;2027-04-05;a"}`,
-      "the old reader refuses the recorded schedule: 'a' isn't a slot",
-    ),
-    (
-      `{"plantings": {}, "schedule": "CS1;2027-04-05;A*,B*"}`,
-      "the call on 2027-04-12 is marked as made, but today is 2027-04-06",
-    ),
-  )
-
-  expect run_with("\"bola\": {entry}, {amina}") == 1
-  expect Log.lines == ["crop-calendar: bola: {why}"]
-  expect Stdout.out.starts_with("amina: ") and not Stdout.out.contains("bola")
-}
-
-test "a farmer whose priorities name a tip that doesn't exist is refused" {
-  id = each("maize-striga", "Maize-weed", "maize", "")
-  bola = amina.replace("amina", "bola").replace("}, ", "}, \"priorities\": \{\"{id}\": \"high\"}, ")
-  expect run_with("{bola}, {amina}") == 1
-  expect Log.lines == ["crop-calendar: bola: there's a priority for {id}, which isn't a tip"]
-  expect Stdout.out.starts_with("amina: ") and not Stdout.out.contains("bola")
-}
-
-test "a priority that isn't high, normal or low makes either file wrong" {
-  wrong =
-    each(`"urgent"`, `"High"`, `""`, "null", "0", `["high"]`, `{"high": []}`, `{"high": null}`)
-  catalog = tips.replace(`"to_day": 0`, "\"to_day\": 0, \"priority\": {wrong}")
-  expect run_with(amina, catalog: catalog) == 2
-  expect run_with(amina.replace("}, ", "}, \"priorities\": \{\"maize-weed\": {wrong}}, ")) == 2
-  expect Stdout.out == ""
-  expect Log.lines[0].contains("maize-plant.priority")
-  expect Log.lines[1].contains("amina.priorities.maize-weed")
-}
-
 test "a left-out tip shows the priority that it has for that farmer, unless that's normal" {
   catalog = tips.replace(`"to_day": 0`, `"to_day": 0, "priority": "high"`)
   bola = `
@@ -141,20 +111,6 @@ test "a left-out tip shows the priority that it has for that farmer, unless that
   expect Stdout.out.contains(`which is left out."}`)
 }
 
-test "a farmer whose done list names a tip that doesn't exist is refused" {
-  id = each("maize-striga", "Maize-weed", "maize", "PLANT", "")
-  bola = amina.replace("amina", "bola").replace("}, ", "}, \"done\": [\"maize-weed\", \"{id}\"], ")
-  expect run_with("{bola}, {amina}") == 1
-  expect Log.lines == ["crop-calendar: bola: {id} is marked as done, but isn't a tip"]
-  expect Stdout.out.starts_with("amina: ") and not Stdout.out.contains("bola")
-}
-
-test "a done list that isn't a list of strings makes the file wrong" {
-  wrong = each(`"maize-weed"`, "null", "true", `{}`, "[1]", "[null]", `[["maize-weed"]]`)
-  expect run_with(amina.replace("}, ", "}, \"done\": {wrong}, ")) == 2 and Stdout.out == ""
-  expect Log.lines[0].contains("amina.done")
-}
-
 test "done tips are listed once each, in the order of TIPS, if their crops are planted" {
   bola = `
     "bola": {"plantings": {"maize": "2027-04-06"}, "schedule": "CS1;2027-04-05;PLANT*,-,WEED",
@@ -171,36 +127,6 @@ test "done tips are listed once each, in the order of TIPS, if their crops are p
   Stdout.out.clear()
   expect run_with(bola, ["--json", "--today", "2027-04-06"]) == 0
   expect Stdout.out.contains(`"tips":[]}],"done":["maize-plant","maize-weed"],"omitted":[],`)
-}
-
-test "a farmers' file that can't be understood gives no schedules" {
-  entries =
-    each("{amina}, {amina}", amina.replace("cassava", "maize"), amina.replace("04-06", "02-30"))
-  expect run_with(entries) == 2 and Stdout.out == ""
-  expect Log.lines[0].starts_with("crop-calendar: farmers: ")
-}
-
-test "a tips file that can't be used gives no schedules" {
-  (part, replacement, why) = each(
-    (`["maize-plant"]`, `["burn"]`, "maize-weed comes after burn, which isn't a tip"),
-    (`"to_day": 0`, `"to_day": -8`, "from_day is after to_day"),
-  )
-
-  expect run_with(amina, catalog: tips.replace(part, replacement)) == 2 and Stdout.out == ""
-  expect Log.lines[0].starts_with("crop-calendar: tips: ") and Log.lines[0].contains(why)
-}
-
-test "a string that the old reader refuses isn't printed" {
-  entry = new_amina.replace("2027-04-05", "0000-01-01")
-  expect run_with(entry, ["--today", "0000-01-01"]) == 1 and Stdout.out == ""
-  expect Log.lines
-    == ["crop-calendar: amina: the old reader refuses the new schedule: '0000-01-01' isn't a date"]
-}
-
-test "a string that the old reader misreads isn't printed" {
-  OldReader.parse.answer_next(helpers.recorded([]))
-  expect run_with(new_amina, ["--today", "2027-04-05"]) == 1 and Stdout.out == ""
-  expect Log.lines == ["crop-calendar: amina: the old reader misreads the new schedule"]
 }
 
 test "the last call in the calendar can be planned" {
@@ -333,25 +259,6 @@ test "no crop gets a warning if a file or an option is wrong" {
 
   expect run_with(entries, ["--today", today], catalog) == 2
   expect not Log.lines.any(line => line.contains("no farmer"))
-}
-
-// Changes one byte of the tips, or truncates them there.
-test "damaged input doesn't hang the program" (position: u16, new_byte: u8?) {
-  var input = copy tips.bytes
-  index = Int(position) % input.size
-  if new_byte is some(byte) { input[index] = byte } else { input.truncate(index) }
-  _ = tasks.isolated(
-    limits: tasks.Limits { cpu: :total(1s), memory: 1 << 28 },
-    () => Catalog.parse(input).tips.size catch _ { 0 },
-  )
-}
-
-test "a mistake in a file that's all on one line is put down to its farmer or tip" {
-  bola = amina.replace("amina", "bola").replace("04-14", "02-30")
-  expect run_with("{amina}, {bola}") == 2
-  expect run_with(amina, catalog: tips.replace("\n", "").replace("PLANT", "plant")) == 2
-  expect Log.lines[0].contains("bola.plantings.cassava")
-  expect Log.lines[1].contains("maize-plant.recording")
 }
 
 // The cases that came with the ticket on priorities.
@@ -536,21 +443,6 @@ test "--follow-up prints nothing if no high tip is left out" {
 
   expect run_with(entries, ["--today", "2027-04-01", "--follow-up"], catalog) == 0
   expect Stdout.out == ""
-}
-
-test "a tip with an unknown priority is named" {
-  catalog = `
-    {
-      "maize-npk": {"crop": "maize", "recording": "NPK", "from_day": 7, "to_day": 21, "priority": "urgent"}
-    }
-    `
-  entries = `
-    "amina": {"plantings": {"maize": "2027-04-05"}, "first_call": "2027-04-05"}
-    `
-
-  expect run_with(entries, ["--today", "2027-04-01"], catalog) == 2
-  expect Stdout.out == ""
-  expect Log.lines[0].contains("maize-npk")
 }
 
 // The cases that came with the ticket on done tips.
@@ -756,16 +648,6 @@ test "an unknown done tip gets its farmer refused, and one for an unplanted crop
   expect Log.lines[0].contains("beans") and Log.lines[1].contains("maize-wed")
 }
 
-test "a done list that's only a string is a wrong file" {
-  entries = `
-    "amina": {"plantings": {"maize": "2027-04-01"}, "first_call": "2027-04-05"},
-    "bola": {"plantings": {"maize": "2027-04-01"}, "first_call": "2027-04-05", "done": "maize-plant"}
-    `
-
-  expect run_with(entries, ["--today", "2027-04-05"], maize_steps) == 2
-  expect Stdout.out == ""
-}
-
 // The cases that came with the ticket on lost calls and tips.
 
 const maize_tips = `
@@ -777,37 +659,6 @@ const maize_tips = `
     "maize-urea": {"crop": "maize", "recording": "UREA", "from_day": 28, "to_day": 42, "after": ["maize-npk", "maize-weed"]}
   }
   `
-
-test "a farmer whose first_call has passed is refused, and one whose first is today isn't" {
-  entries = `
-    "amina": {"plantings": {"maize": "2027-04-05"}, "first_call": "2027-04-05"},
-    "bola": {"plantings": {"maize": "2027-04-06"}, "first_call": "2027-04-06"},
-    "chidi": {"plantings": {"maize": "2027-04-05"}, "schedule": "CS1;2027-04-05;"}
-    `
-
-  expect run_with(entries, ["--today", "2027-04-06"], maize_tips) == 1
-  expect Stdout.out == `
-    bola: CS1;2027-04-06;MAIZE_PLANT,NPK,ARMYWORM,WEED,UREA
-      2027-04-06  planned  MAIZE_PLANT  maize-plant
-      2027-04-13  planned  NPK          maize-npk
-      2027-04-20  planned  ARMYWORM     maize-armyworm
-      2027-04-27  planned  WEED         maize-weed
-      2027-05-04  planned  UREA         maize-urea
-    chidi: CS1;2027-04-05;-,-,ARMYWORM,WEED
-      2027-04-19  planned  ARMYWORM  maize-armyworm
-      2027-04-26  planned  WEED      maize-weed
-      Left out: maize-plant, useful 2027-03-29 to 2027-04-05.
-        It's too late for every call in its window.
-      Left out: maize-npk, useful 2027-04-12 to 2027-04-26.
-        It has to come after maize-plant, which is left out.
-      Left out: maize-urea, useful 2027-05-03 to 2027-05-17.
-        It has to come after maize-npk, which is left out.
-
-    `
-  expect Log.lines == [
-    "crop-calendar: amina: the first_call 2027-04-05 is before today, so give their schedule or a later first call",
-  ]
-}
 
 test "a tip doesn't wait, through a done or a heard one, for one that can never be played" {
   catalog = `
