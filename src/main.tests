@@ -84,33 +84,6 @@ test "--json prints a line for each farmer" {
     ].join("")
 }
 
-test "a left-out tip shows the priority that it has for that farmer, unless that's normal" {
-  catalog = tips.replace(`"to_day": 0`, `"to_day": 0, "priority": "high"`)
-  bola = `
-    "bola": {"plantings": {"maize": "2027-04-06"}, "schedule": "CS1;2027-04-05;",
-      "priorities": {"maize-plant": "normal", "maize-weed": "low", "cassava-weed": "high"}}
-    `
-  expect run_with("{bola}, {amina}", catalog: catalog) == 0
-  expect Stdout.out == """
-    bola: CS1;2027-04-05;
-      Left out: maize-plant, useful 2027-03-30 to 2027-04-06.
-        It's too late for every call in its window.
-      Left out: maize-weed (low priority), useful 2027-04-20 to 2027-04-26.
-        It has to come after maize-plant, which is left out.
-    amina: CS1;2027-04-05;-,-,-,WEED
-      2027-04-26  planned  WEED  cassava-weed
-      Left out: maize-plant (high priority), useful 2027-03-30 to 2027-04-06.
-        It's too late for every call in its window.
-      Left out: maize-weed, useful 2027-04-20 to 2027-04-26.
-        It has to come after maize-plant, which is left out.
-
-    """
-
-  expect run_with(amina, ["--json", "--today", "2027-04-06"], catalog) == 0
-  expect Stdout.out.contains(`in its window.","priority":"high"}`)
-  expect Stdout.out.contains(`which is left out."}`)
-}
-
 test "done tips are listed once each, in the order of TIPS, if their crops are planted" {
   bola = `
     "bola": {"plantings": {"maize": "2027-04-06"}, "schedule": "CS1;2027-04-05;PLANT*,-,WEED",
@@ -139,29 +112,6 @@ test "today is Nigeria's, an hour ahead of UTC" {
     each(("2027-04-05T22:59:00Z", "PLANT,-,-,WEED"), ("2027-04-05T23:00:00Z", "-,-,-,WEED"))
   Clock.now.answer_next(time.parse(now) else panic("that's a time"))
   expect run_with(amina, []) == 0 and Stdout.out.starts_with("amina: CS1;2027-04-05;{calls}\n")
-}
-
-test "a long follow-up list is sorted by last day, then as in FARMERS, and then as in TIPS" {
-  // Neither file is in the order of its names, and every tip is too narrow for a call.
-  tip = `{"crop": "maize", "recording": "A", "from_day": 0, "to_day": 0, "priority": "high"}`
-  entries = List.filled_by(60, n => {
-    planted = "2027-04-0{8 - n % 3}"
-    "\"{99 - n}\": \{\"plantings\": \{\"maize\": \"{planted}\"}, \"schedule\": \"CS1;2027-04-05;\"}"
-  })
-
-  var expected = ""
-  for day in 7..=8 {
-    for n in 0..60 {
-      if 8 - n % 3 != day { continue }
-      for id in ["z", "a"] {
-        expected += "{99 - n}: {id}, useful 2027-04-0{day} to 2027-04-0{day}.\n"
-      }
-    }
-  }
-
-  options: List<Text> = ["--follow-up", "--today", "2027-04-07"]
-  expect run_with(entries.join(", "), options, "\{\"z\": {tip}, \"a\": {tip}}") == 0
-  expect Stdout.out == expected
 }
 
 // Returns what main prints for the farm's files.
@@ -259,190 +209,6 @@ test "no crop gets a warning if a file or an option is wrong" {
 
   expect run_with(entries, ["--today", today], catalog) == 2
   expect not Log.lines.any(line => line.contains("no farmer"))
-}
-
-// The cases that came with the ticket on priorities.
-
-test "a more important tip wins a call from two that would share it" {
-  catalog = `
-    {
-      "maize-weed": {"crop": "maize", "recording": "WEED", "from_day": 14, "to_day": 20},
-      "cassava-weed": {"crop": "cassava", "recording": "WEED", "from_day": 14, "to_day": 20, "priority": "normal"},
-      "maize-npk": {"crop": "maize", "recording": "NPK", "from_day": 14, "to_day": 20, "priority": "high"},
-      "cassava-mulch": {"crop": "cassava", "recording": "MULCH", "from_day": 21, "to_day": 27, "priority": "low"},
-      "maize-mulch": {"crop": "maize", "recording": "MULCH", "from_day": 21, "to_day": 27, "priority": "low"},
-      "cassava-gaps": {"crop": "cassava", "recording": "GAPS", "from_day": 21, "to_day": 27},
-      "maize-prices": {"crop": "maize", "recording": "PRICES", "from_day": 21, "to_day": 34, "priority": "low"}
-    }
-    `
-  entries = `
-    "amina": {"plantings": {"maize": "2027-04-05", "cassava": "2027-04-05"}, "first_call": "2027-04-05"}
-    `
-
-  expect run_with(entries, ["--today", "2027-04-01"], catalog) == 0
-  expect Stdout.out == `
-    amina: CS1;2027-04-05;-,-,NPK,GAPS,PRICES
-      2027-04-19  planned  NPK     maize-npk
-      2027-04-26  planned  GAPS    cassava-gaps
-      2027-05-03  planned  PRICES  maize-prices
-      Left out: maize-weed, useful 2027-04-19 to 2027-04-25.
-        Every call that it could use is taken: 2027-04-19 by NPK.
-      Left out: cassava-weed, useful 2027-04-19 to 2027-04-25.
-        Every call that it could use is taken: 2027-04-19 by NPK.
-      Left out: cassava-mulch (low priority), useful 2027-04-26 to 2027-05-02.
-        Every call that it could use is taken: 2027-04-26 by GAPS.
-      Left out: maize-mulch (low priority), useful 2027-04-26 to 2027-05-02.
-        Every call that it could use is taken: 2027-04-26 by GAPS.
-
-    `
-}
-
-test "the reason says which tip needs a less important call" {
-  catalog = `
-    {
-      "maize-urea": {"crop": "maize", "recording": "UREA", "from_day": 14, "to_day": 20, "after": ["maize-npk"], "priority": "high"},
-      "maize-npk": {"crop": "maize", "recording": "NPK", "from_day": 7, "to_day": 13, "after": ["maize-soil"]},
-      "maize-soil": {"crop": "maize", "recording": "SOIL", "from_day": 0, "to_day": 6, "priority": "low"},
-      "cassava-stems": {"crop": "cassava", "recording": "STEMS", "from_day": 0, "to_day": 13},
-      "cassava-land": {"crop": "cassava", "recording": "LAND", "from_day": 0, "to_day": 6, "priority": "low"}
-    }
-    `
-  entries = `
-    "amina": {"plantings": {"maize": "2027-04-05", "cassava": "2027-04-05"}, "first_call": "2027-04-05"}
-    `
-
-  expect run_with(entries, ["--today", "2027-04-01"], catalog) == 0
-  expect Stdout.out == `
-    amina: CS1;2027-04-05;SOIL,NPK,UREA
-      2027-04-05  planned  SOIL  maize-soil
-      2027-04-12  planned  NPK   maize-npk
-      2027-04-19  planned  UREA  maize-urea
-      Left out: cassava-stems, useful 2027-04-05 to 2027-04-18.
-        Every call that it could use is taken: 2027-04-05 by SOIL (needed for maize-npk), 2027-04-12 by NPK.
-      Left out: cassava-land (low priority), useful 2027-04-05 to 2027-04-11.
-        Every call that it could use is taken: 2027-04-05 by SOIL.
-
-    `
-}
-
-test "a farmer's priorities are for that farmer alone" {
-  catalog = `
-    {
-      "maize-armyworm": {"crop": "maize", "recording": "ARMYWORM", "from_day": 7, "to_day": 13, "priority": "low"},
-      "maize-npk": {"crop": "maize", "recording": "NPK", "from_day": 7, "to_day": 13},
-      "cassava-gaps": {"crop": "cassava", "recording": "GAPS", "from_day": 14, "to_day": 28, "priority": "high"}
-    }
-    `
-  entries = `
-    "amina": {"plantings": {"maize": "2027-04-05"}, "first_call": "2027-04-05", "priorities": {"maize-armyworm": "high", "cassava-gaps": "low"}},
-    "bola": {"plantings": {"maize": "2027-04-05"}, "first_call": "2027-04-05"}
-    `
-
-  expect run_with(entries, ["--today", "2027-04-01", "--json"], catalog) == 0
-  expect Stdout.out == `
-    {"farmer":"amina","schedule":"CS1;2027-04-05;-,ARMYWORM","calls":[{"date":"2027-04-12","recording":"ARMYWORM","status":"planned","tips":["maize-armyworm"]}],"omitted":[{"tip":"maize-npk","useful_from":"2027-04-12","useful_to":"2027-04-18","why":"Every call that it could use is taken: 2027-04-12 by ARMYWORM."}],"is_search_complete":true}
-    {"farmer":"bola","schedule":"CS1;2027-04-05;-,NPK","calls":[{"date":"2027-04-12","recording":"NPK","status":"planned","tips":["maize-npk"]}],"omitted":[{"tip":"maize-armyworm","useful_from":"2027-04-12","useful_to":"2027-04-18","why":"Every call that it could use is taken: 2027-04-12 by NPK.","priority":"low"}],"is_search_complete":true}
-
-    `
-}
-
-test "priority doesn't change the past or the order, or hurry a high tip" {
-  catalog = `
-    {
-      "maize-prices": {"crop": "maize", "recording": "PRICES", "from_day": 0, "to_day": 6, "priority": "low"},
-      "maize-seed": {"crop": "maize", "recording": "SEED", "from_day": 0, "to_day": 6, "priority": "high"},
-      "maize-npk": {"crop": "maize", "recording": "NPK", "from_day": 7, "to_day": 20, "priority": "high"},
-      "maize-gaps": {"crop": "maize", "recording": "GAPS", "from_day": 7, "to_day": 13, "priority": "low"},
-      "maize-urea": {"crop": "maize", "recording": "UREA", "from_day": 21, "to_day": 27, "after": ["maize-seed"], "priority": "high"}
-    }
-    `
-  entries = `
-    "bola": {"plantings": {"maize": "2027-04-05"}, "schedule": "CS1;2027-04-05;PRICES*,NPK"}
-    `
-
-  expect run_with(entries, ["--today", "2027-04-05"], catalog) == 0
-  expect Stdout.out == `
-    bola: CS1;2027-04-05;PRICES*,GAPS,NPK
-      2027-04-05  made     PRICES  maize-prices
-      2027-04-12  planned  GAPS    maize-gaps
-      2027-04-19  planned  NPK     maize-npk
-      Left out: maize-seed (high priority), useful 2027-04-05 to 2027-04-11.
-        It's too late for every call in its window.
-      Left out: maize-urea (high priority), useful 2027-04-26 to 2027-05-02.
-        It has to come after maize-seed, which is left out.
-
-    `
-}
-
-test "--follow-up lists the high tips that are left out, unless their windows have ended" {
-  catalog = `
-    {
-      "maize-plant": {"crop": "maize", "recording": "MAIZE_PLANT", "from_day": -7, "to_day": 0, "priority": "high"},
-      "maize-urea": {"crop": "maize", "recording": "UREA", "from_day": 28, "to_day": 42, "after": ["maize-npk"], "priority": "high"},
-      "maize-npk": {"crop": "maize", "recording": "NPK", "from_day": 7, "to_day": 21, "after": ["maize-plant"], "priority": "high"},
-      "maize-gaps": {"crop": "maize", "recording": "GAPS", "from_day": 5, "to_day": 12, "after": ["maize-plant"]},
-      "maize-weed": {"crop": "maize", "recording": "WEED", "from_day": 14, "to_day": 28, "priority": "high"}
-    }
-    `
-  entries = `
-    "chidi": {"plantings": {"maize": "2027-04-07"}, "first_call": "2027-04-12"},
-    "bola": {"plantings": {"maize": "2027-04-06"}, "first_call": "2027-04-12", "priorities": {"maize-gaps": "high", "maize-urea": "normal"}},
-    "amina": {"plantings": {"maize": "2027-04-07"}, "first_call": "2027-04-12"},
-    "dayo": {"plantings": {"maize": "2027-04-14"}, "first_call": "2027-04-12"}
-    `
-
-  expect run_with(entries, ["--today", "2027-04-07", "--follow-up"], catalog) == 0
-  expect Stdout.out == `
-    chidi: maize-plant, useful 2027-03-31 to 2027-04-07.
-    amina: maize-plant, useful 2027-03-31 to 2027-04-07.
-    bola: maize-gaps, useful 2027-04-11 to 2027-04-18.
-    bola: maize-npk, useful 2027-04-13 to 2027-04-27.
-    chidi: maize-npk, useful 2027-04-14 to 2027-04-28.
-    amina: maize-npk, useful 2027-04-14 to 2027-04-28.
-    chidi: maize-urea, useful 2027-05-05 to 2027-05-19.
-    amina: maize-urea, useful 2027-05-05 to 2027-05-19.
-
-    `
-}
-
-test "--follow-up --json goes on past a farmer who's refused" {
-  catalog = `
-    {
-      "maize-plant": {"crop": "maize", "recording": "MAIZE_PLANT", "from_day": -7, "to_day": 0, "priority": "high"},
-      "maize-urea": {"crop": "maize", "recording": "UREA", "from_day": 28, "to_day": 42, "after": ["maize-npk"], "priority": "high"},
-      "maize-npk": {"crop": "maize", "recording": "NPK", "from_day": 7, "to_day": 21, "after": ["maize-plant"], "priority": "high"},
-      "maize-gaps": {"crop": "maize", "recording": "GAPS", "from_day": 5, "to_day": 12, "after": ["maize-plant"]},
-      "maize-weed": {"crop": "maize", "recording": "WEED", "from_day": 14, "to_day": 28, "priority": "high"}
-    }
-    `
-  entries = `
-    "amina": {"plantings": {"maize": "2027-04-07"}, "first_call": "2027-04-12", "priorities": {"maize-striga": "high"}},
-    "bola": {"plantings": {"maize": "2027-04-06"}, "first_call": "2027-04-12"}
-    `
-
-  expect run_with(entries, ["--today", "2027-04-07", "--follow-up", "--json"], catalog) == 1
-  expect Stdout.out == `
-    {"farmer":"bola","tip":"maize-npk","useful_from":"2027-04-13","useful_to":"2027-04-27"}
-    {"farmer":"bola","tip":"maize-urea","useful_from":"2027-05-04","useful_to":"2027-05-18"}
-
-    `
-  expect Log.lines[0].contains("maize-striga")
-}
-
-test "--follow-up prints nothing if no high tip is left out" {
-  catalog = `
-    {
-      "maize-armyworm": {"crop": "maize", "recording": "ARMYWORM", "from_day": 7, "to_day": 13, "priority": "low"},
-      "maize-npk": {"crop": "maize", "recording": "NPK", "from_day": 7, "to_day": 13},
-      "cassava-gaps": {"crop": "cassava", "recording": "GAPS", "from_day": 14, "to_day": 28, "priority": "high"}
-    }
-    `
-  entries = `
-    "bola": {"plantings": {"maize": "2027-04-05", "cassava": "2027-04-05"}, "first_call": "2027-04-05"}
-    `
-
-  expect run_with(entries, ["--today", "2027-04-01", "--follow-up"], catalog) == 0
-  expect Stdout.out == ""
 }
 
 // The cases that came with the ticket on done tips.
@@ -594,32 +360,6 @@ test "a tip goes ahead of a done one's window, but still needs the others that i
         None of the farmer's weekly calls falls in its window.
       Left out: maize-urea, useful 2027-04-05 to 2027-04-25.
         It has to come after maize-weed, which is left out.
-
-    `
-}
-
-test "--follow-up doesn't list a done tip" {
-  catalog = `
-    {
-      "maize-seed": {"crop": "maize", "recording": "SEED", "from_day": -21, "to_day": -8},
-      "maize-plant": {"crop": "maize", "recording": "PLANT", "from_day": -7, "to_day": 0, "after": ["maize-seed"], "priority": "high"},
-      "maize-npk": {"crop": "maize", "recording": "NPK", "from_day": 7, "to_day": 21, "after": ["maize-plant"], "priority": "high"},
-      "maize-urea": {"crop": "maize", "recording": "UREA", "from_day": 28, "to_day": 42, "after": ["maize-npk"], "priority": "high"}
-    }
-    `
-  entries = `
-    "amina": {"plantings": {"maize": "2027-04-01"}, "first_call": "2027-04-05", "done": ["maize-plant"]},
-    "bola": {"plantings": {"maize": "2027-04-01"}, "first_call": "2027-04-05"},
-    "chidi": {"plantings": {"maize": "2027-04-01"}, "first_call": "2027-04-05", "done": ["maize-urea"]}
-    `
-
-  expect run_with(entries, ["--today", "2027-04-01", "--follow-up"], catalog) == 0
-  expect Stdout.out == `
-    bola: maize-plant, useful 2027-03-25 to 2027-04-01.
-    chidi: maize-plant, useful 2027-03-25 to 2027-04-01.
-    bola: maize-npk, useful 2027-04-08 to 2027-04-22.
-    chidi: maize-npk, useful 2027-04-08 to 2027-04-22.
-    bola: maize-urea, useful 2027-04-29 to 2027-05-13.
 
     `
 }

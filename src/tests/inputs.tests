@@ -15,6 +15,13 @@ pub const maize_tips = `
   "maize-urea": {"crop": "maize", "recording": "UREA", "from_day": 28, "to_day": 42, "after": ["maize-npk", "maize-weed"]}
   `
 
+// The two for maize need the same call.
+pub const competing_tips = `
+  "maize-armyworm": {"crop": "maize", "recording": "ARMYWORM", "from_day": 7, "to_day": 13, "priority": "low"},
+  "maize-npk": {"crop": "maize", "recording": "NPK", "from_day": 7, "to_day": 13},
+  "cassava-gaps": {"crop": "cassava", "recording": "GAPS", "from_day": 14, "to_day": 28, "priority": "high"}
+  `
+
 pub const two_crops = `{"maize": "2027-04-06", "cassava": "2027-04-14"}`
 pub const no_calls = "CS1;2027-04-05;"
 
