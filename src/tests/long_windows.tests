@@ -90,3 +90,40 @@ test "left-out tips with no deadline are explained promptly" {
   expect ran.exit_code == 0
   expect ran.output == "f299: any-11, useful 2027-04-05 to 4765-03-01.\n"
 }
+
+test "at the search's limit, a report that leaves out any tip says that more might fit" {
+  var tips = List<Text>()
+  for n in reverse 0..18 { tips.push(tip_entry("any-{n}", "maize", "R{n}", 0, 7 * n)) }
+  tips.push(tip_entry("seed", "maize", "SEED", -21, -8))
+  farmers = `
+    "amina": {"plantings": {"maize": "2027-04-05"}, "first_call": "2027-04-05"}
+    `
+
+  ran = run_command(tips.join(", "), farmers, "--today 2027-04-05")
+  expect ran.exit_code == 0
+  expect ran.output == `
+    amina: CS1;2027-04-05;R0,R1,R2,R3,R4,R5,R6,R7,R8,R9,R10,R11,R12,R13,R14,R15,R16,R17
+      2027-04-05  planned  R0   any-0
+      2027-04-12  planned  R1   any-1
+      2027-04-19  planned  R2   any-2
+      2027-04-26  planned  R3   any-3
+      2027-05-03  planned  R4   any-4
+      2027-05-10  planned  R5   any-5
+      2027-05-17  planned  R6   any-6
+      2027-05-24  planned  R7   any-7
+      2027-05-31  planned  R8   any-8
+      2027-06-07  planned  R9   any-9
+      2027-06-14  planned  R10  any-10
+      2027-06-21  planned  R11  any-11
+      2027-06-28  planned  R12  any-12
+      2027-07-05  planned  R13  any-13
+      2027-07-12  planned  R14  any-14
+      2027-07-19  planned  R15  any-15
+      2027-07-26  planned  R16  any-16
+      2027-08-02  planned  R17  any-17
+      Left out: seed, useful 2027-03-15 to 2027-03-28.
+        None of the farmer's weekly calls falls in its window.
+      There were too many arrangements to try them all, so another might fit more tips.
+
+    `
+}

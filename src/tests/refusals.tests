@@ -99,3 +99,30 @@ test "a string that the old reader misreads isn't printed" {
   expect ran.exit_code == 1 and ran.output == ""
   expect ran.messages == ["crop-calendar: bola: the old reader misreads the new schedule"]
 }
+
+test "several farmers are refused in one run, each for their own fault" {
+  tips = `
+    "maize-weed": {"crop": "maize", "recording": "WEED", "from_day": 14, "to_day": 28}
+    `
+  farmers = `
+    "amina": {"plantings": {"maize": "2027-04-05"}, "schedule": "CS1;2027-04-05;weed"},
+    "bola": {"plantings": {"maize": "2027-04-05"}, "schedule": "CS1;2027-04-05;-,-,WEED*"},
+    "chidi": {"plantings": {"maize": "2027-04-05"}, "schedule": "CS1;2027-04-12;", "first_call": "2027-04-12"},
+    "dayo": {"plantings": {"maze": "2027-04-05"}, "first_call": "2027-04-12"},
+    "efe": {"plantings": {"maize": "2027-04-05"}, "first_call": "2027-04-12"}
+    `
+
+  ran = run_command(tips, farmers, "--today 2027-04-06")
+  expect ran.exit_code == 1
+  expect ran.output == `
+    efe: CS1;2027-04-12;-,WEED
+      2027-04-19  planned  WEED  maize-weed
+
+    `
+  expect ran.messages == [
+    "crop-calendar: amina: the old reader refuses the recorded schedule: 'weed' isn't a slot",
+    "crop-calendar: bola: the call on 2027-04-19 is marked as made, but today is 2027-04-06",
+    "crop-calendar: chidi: give either a schedule or a first_call",
+    "crop-calendar: dayo: there are no tips for the crop maze",
+  ]
+}

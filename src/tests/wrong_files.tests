@@ -71,3 +71,23 @@ test "damaged input doesn't hang the program" (position: u16, new_byte: u8?) {
     () => Catalog.parse(input).tips.size catch _ { 0 },
   )
 }
+
+test "tips that depend on each other in a circle give no schedules" {
+  tips = `
+    "maize-plant": {"crop": "maize", "recording": "MAIZE_PLANT", "from_day": -7, "to_day": 0, "after": ["maize-urea"]},
+    "maize-npk": {"crop": "maize", "recording": "NPK", "from_day": 7, "to_day": 21, "after": ["maize-plant"]},
+    "maize-weed": {"crop": "maize", "recording": "WEED", "from_day": 14, "to_day": 28},
+    "maize-armyworm": {"crop": "maize", "recording": "ARMYWORM", "from_day": 10, "to_day": 16},
+    "maize-urea": {"crop": "maize", "recording": "UREA", "from_day": 28, "to_day": 42, "after": ["maize-npk", "maize-weed"]}
+    `
+  farmers = `
+    "efe": {"plantings": {"maize": "2027-04-05"}, "first_call": "2027-04-12"}
+    `
+
+  ran = run_command(tips, farmers, "--today 2027-04-06")
+  expect ran.exit_code == 2
+  expect ran.output == ""
+  expect ran.messages == [
+    "crop-calendar: tips: these tips depend on each other in a circle: maize-plant, maize-urea, maize-npk",
+  ]
+}
