@@ -208,13 +208,11 @@ fn Farm.omissions(self, weeks: [Int?]) -> List<Omission> {
 }
 
 fn Farm.reason(self, tip: model.Tip, weeks: [Int?]) -> Text {
-  in_window = @season.all_weeks().filter(week => tip.opens <= 7 * week <= tip.closes)
-  if in_window.is_empty() {
+  if not @season.all_weeks().any(week => tip.is_due(week)) {
     return "None of the farmer's weekly calls falls in its window."
   }
 
-  usable =
-    in_window.filter(week => not @season.is_past(week) or @season.was_heard(tip.recording, week))
+  usable = @season.all_weeks().filter(week => @season.could_carry(tip, week))
   if usable.is_empty() { return "It's too late for every call in its window." }
 
   // It names one that the tip lists if it can, and otherwise the first by name.

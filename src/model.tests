@@ -71,12 +71,20 @@ pub fn Season.with_done_tips(take self, seed: u64) -> Season {
 
 pub fn Tip.needs_call(self) -> Bool { @is_planted and not @is_done }
 
+// Says whether that week's call is in the tip's window.
+pub fn Tip.is_due(self, week: Int) -> Bool { @opens <= 7 * week <= @closes }
+
 pub fn Season.was_heard(self, recording: Recording, week: Int) -> Bool {
   week < @slots.size and @slots[week] == :made(recording)
 }
 
 pub fn Season.is_past(self, week: Int) -> Bool {
-  7 * week < @today or recordings.any(recording => @was_heard(recording, week))
+  7 * week < @today or @slots.get(week) is some(:made(_))
+}
+
+// Says whether that week's call is in the tip's window, and is to come or played its recording.
+pub fn Season.could_carry(self, own: Tip, week: Int) -> Bool {
+  own.is_due(week) and (not @is_past(week) or @was_heard(own.recording, week))
 }
 
 pub fn Season.may_follow(self, earlier: Int, week: Int, weeks: [Int?]) -> Bool {
@@ -94,8 +102,8 @@ fn Season.stands_in_for(self, tip: Int, week: Int) -> Bool {
   if not @was_heard(own.recording, week) { return false }
   if own.closes < 7 * week { return true }
   for at, other in @tips {
-    is_due = other.is_planted and other.opens <= 7 * week <= other.closes
-    if at != tip and is_due and other.recording == own.recording { return false }
+    is_rival = at != tip and other.is_planted and other.recording == own.recording
+    if is_rival and other.is_due(week) { return false }
   }
 
   true
@@ -108,9 +116,7 @@ pub fn Season.chain_behind(self, own: Tip) -> List<Int> {
 
 // Says whether a call from that week on could carry the tip, if it were free.
 fn Season.has_call_for(self, own: Tip, from: Int) -> Bool {
-  @all_weeks()[from..].any(week => {
-    own.opens <= 7 * week <= own.closes and (not @is_past(week) or @was_heard(own.recording, week))
-  })
+  @all_weeks()[from..].any(week => @could_carry(own, week))
 }
 
 pub fn Season.can_never_be_played(self, own: Tip) -> Bool {
@@ -138,8 +144,7 @@ pub fn Season.is_in_order(self, own: Tip, week: Int, weeks: [Int?]) -> Bool {
 // Says whether one more tip may have that week, given the weeks of the tips before it.
 fn Season.allows_next(self, weeks: [Int?], week: Int) -> Bool {
   own = @tips[weeks.size]
-  if not own.needs_call() or 7 * week < own.opens or 7 * week > own.closes { return false }
-  if @is_past(week) and not @was_heard(own.recording, week) { return false }
+  if not own.needs_call() or not @could_carry(own, week) { return false }
   if not @is_in_order(own, week, weeks) { return false }
   for other, taken in weeks {
     if taken == week and @tips[other].recording != own.recording { return false }
@@ -183,7 +188,8 @@ fn Season.least_cost(self, weeks: List<Int?>) -> Cost? {
     return if @allows(weeks) { @cost(weeks) } else { none }
   }
 
-  choices: List<Int?> = [none, 0, 1, 2, 3, 4]
+  var choices: List<Int?> = [none]
+  for week in @all_weeks() { choices.push(week) }
   choices.filter_map(choice => @least_cost(weeks + [choice])).min()
 }
 
@@ -241,8 +247,8 @@ fn Season.weeks_in(self, made: Calendar) -> List<Int?> {
 }
 
 fn Season.is_true(self, reason: Reason, own: Tip, weeks: [Int?]) -> Bool {
-  in_window = @all_weeks().filter(week => own.opens <= 7 * week <= own.closes)
-  usable = in_window.filter(week => not @is_past(week) or @was_heard(own.recording, week))
+  in_window = @all_weeks().filter(week => own.is_due(week))
+  usable = @all_weeks().filter(week => @could_carry(own, week))
   match reason {
     :no_call_day => in_window.is_empty()
     :too_late => not in_window.is_empty() and usable.is_empty()
@@ -402,7 +408,7 @@ test "even after a short search, no tip is left out for less important advice" {
       for week in season.all_weeks() {
         could_use = own.needs_call()
           and not season.is_past(week)
-          and own.opens <= 7 * week <= own.closes
+          and own.is_due(week)
           and season.is_in_order(own, week, weeks)
         if weeks[at] is none and could_use and not season.has_match_for(own, week, weeks) {
           expect List
@@ -425,9 +431,7 @@ test "a tip that was heard in its window counts, unless one before it is unheard
     weeks = season.weeks_in(season.planned(1000))
     for at, own in season.tips {
       for week in season.all_weeks() {
-        if not season.was_heard(own.recording, week) or not own.opens <= 7 * week <= own.closes {
-          continue
-        }
+        if not season.was_heard(own.recording, week) or not own.is_due(week) { continue }
 
         are_heard = own.after.all(earlier => season.all_weeks().any(past => {
           past < week and (weeks[earlier] == past or season.stands_in_for(earlier, past))
@@ -603,12 +607,8 @@ fn Season.first_weeks(self, could_play: fn(Recording, Int) -> Bool) -> List<Int?
   for own in @tips {
     weeks.push(@all_weeks().first_where(week => {
       own.needs_call()
-        and own.opens <= 7 * week <= own.closes
-        and (if @is_past(week) {
-          @was_heard(own.recording, week)
-        } else {
-          could_play(own.recording, week)
-        })
+        and @could_carry(own, week)
+        and (@is_past(week) or could_play(own.recording, week))
         and @is_in_order(own, week, weeks)
     }))
   }
