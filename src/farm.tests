@@ -4,8 +4,9 @@ import json { Json }
 import random
 import time { Date }
 import ./helpers { date }
-import ./model { Limits, Season }
+import ./model { Season }
 import ./schedule { Recording }
+import ./seasons { Extras, Limits }
 
 const crops: List<Text> = ["maize", "cassava", "yam"]
 
@@ -17,11 +18,11 @@ pub type Farm {
   listed: List<Int>,    // the tips, in the file's order
   is_new: Bool,
   // what TIPS says, for the tips that the farmer has a priority for
-  replaced: Map<Int, Text> = Map(),
+  replaced: Map<Int, Text>,
 }
 
-pub fn Farm.random(seed: u64, limits: Limits) -> Farm {
-  var season = model.random_season(seed, limits), rng = random.new(~seed)
+pub fn Farm.random(seed: u64, limits: Limits, extras: Extras) -> Farm {
+  var season = seasons.random_season(seed, limits, extras), rng = random.new(~seed)
   crop_of = List.filled_by(season.tips.size, _ => Int(rng.below(crops.size)))
   planted: List<Int?> = List.filled_by(crops.size, crop => {
     if crop_of.has(crop) and rng.below(8) > 0 { rng.below(120) - 90 } else { none }
@@ -36,22 +37,17 @@ pub fn Farm.random(seed: u64, limits: Limits) -> Farm {
   has_no_calls = rng.below(4) == 0
   if has_no_calls { season.slots.clear() }
   is_new = has_no_calls and season.today <= 0
-  Farm { season, first_call, crop_of, planted, listed, is_new }
+  replaced = if extras.has_priorities { replaced_priorities(listed, seed) } else { Map() }
+  Farm { season, first_call, crop_of, planted, listed, is_new, replaced }
 }
 
-pub fn Farm.with_priorities(take self, seed: u64) -> Farm {
-  var rng = random.new(seed + 1)
-  @season = @season.with_priorities(seed)
-  for at in @listed {
-    if rng.below(3) == 0 { @replaced[at] = ["high", "normal", "low"][rng.below(3)] }
+fn replaced_priorities(tips: [Int], seed: u64) -> Map<Int, Text> {
+  var rng = random.new(seed + 1), replaced = Map<Int, Text>()
+  for at in tips {
+    if rng.below(3) == 0 { replaced[at] = ["high", "normal", "low"][rng.below(3)] }
   }
 
-  self
-}
-
-pub fn Farm.with_done_tips(take self, seed: u64) -> Farm {
-  @season = @season.with_done_tips(seed)
-  self
+  replaced
 }
 
 // A normal priority isn't written.

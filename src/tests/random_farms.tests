@@ -1,7 +1,7 @@
 // Compares all that the command prints with what the model says that it should.
 import ../farm { Farm }
 import ../main { run_on_files }
-import ../model
+import ../seasons { Extras }
 
 fn output_for(farm: Farm, options: Str) -> Text {
   ran = run_on_files(farm.tips_file(), farm.farmers_file(), "{options} --today {farm.today()}")
@@ -11,15 +11,13 @@ fn output_for(farm: Farm, options: Str) -> Text {
 
 test "from the files to the last word printed, a random farm gets what the model says" {
   set_time_limit(120s)
-  limits = each(model.small, model.large, model.crowded)
-  (has_priorities, has_done_tips) = each((false, false), (true, false), (true, true))
+  limits = each(seasons.small, seasons.large, seasons.crowded)
+  extras: Extras = each(:plain, :priorities, :both)
   var everything = "", visit_count = 0
 
   // Done tips free their weeks, so it takes more farms to reach the rarer reasons.
-  for seed in 0..if has_done_tips { 2000 } else { 1000 } {
-    var farm = Farm.random(u64(seed), limits)
-    if has_priorities { farm = farm.with_priorities(u64(seed)) }
-    if has_done_tips { farm = farm.with_done_tips(u64(seed)) }
+  for seed in 0..if extras.has_done_tips { 2000 } else { 1000 } {
+    farm = Farm.random(u64(seed), limits, extras)
     line = output_for(farm, "--json")
 
     // Several plans may be best, so the model judges the program's and then works out the rest.
@@ -42,10 +40,10 @@ test "from the files to the last word printed, a random farm gets what the model
     expect everything.count(words) >= 10
   }
 
-  if has_done_tips { expect everything.count("Done: ") >= 100 }
-  if has_priorities {
+  if extras.has_done_tips { expect everything.count("Done: ") >= 100 }
+  if extras.has_priorities {
     expect visit_count >= 100
     expect everything.count("(high priority)") >= 10 and everything.count("(low priority)") >= 10
-    if limits == model.crowded { expect everything.count("(needed for") >= 10 }
+    if limits == seasons.crowded { expect everything.count("(needed for") >= 10 }
   }
 }
