@@ -10,7 +10,7 @@ import ./search
 pub type Reason =
   | no_call_day          // No weekly slot falls in the window.
   | too_late             // Some do, but they're all in the past, and none played it.
-  | needs(Name)          // This tip that it depends on isn't done in time for any of them.
+  | needs(Name)          // In each of them, it's still waiting for this tip.
   | crowded(List<Week>)  // It could go in these weeks, but they play other recordings.
 
 pub type Calendar {
@@ -22,7 +22,7 @@ pub type Calendar {
   claim every id, tip in @plan.requests { (@plan.weeks.has(id) or tip.is_done) != @omitted.has(id) }
   claim every id, _ in @omitted { @plan.requests.has(id) }
 
-  // No tip is left out while a call could carry it.
+  // No tip is left out while a call has room for it.
   claim every id, _ in @omitted {
     every week: Week { not @plan.can_place(id, week) }
   }

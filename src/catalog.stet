@@ -79,8 +79,8 @@ pub fn Catalog.new(take tips: Map<Name, Tip>) -> Catalog {
 
   var spellings = Map<Text, Name>()
   for id, tip in tips {
-    invariant every done, own in tips {
-      _rest.has(done) or spellings.get(unicode.name_key(own.crop)) == own.crop
+    invariant every seen, own in tips {
+      _rest.has(seen) or spellings.get(unicode.name_key(own.crop)) == own.crop
     }
 
     first = spellings.get_or_insert(unicode.name_key(tip.crop), tip.crop)

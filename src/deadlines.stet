@@ -1,23 +1,27 @@
-// Gives each call to the tip that can least afford to wait. That takes no search, and if the tips
-// that can be played would all fit with a call each, it fits them all.
+// Gives each call to the tip that can least afford to wait. That takes no search, and if the
+// feasible tips would all fit with a call each, it fits them all.
+//
+// A tip is feasible if it needs a call, and its window and its order would give it one if every
+// call to come were free. That rules out more than the tips that can never be played, such as one
+// whose window ends too soon to follow a tip that it depends on.
 import ./catalog { Name }
 import ./plan { Plan }
 import ./schedule { Schedule, Week }
 
 // `start` is the first week that a tip could have if every call were free. By `deadline`, its
-// window has closed, or that of a playable tip which depends on it.
+// window has closed, or that of a feasible tip which depends on it.
 type Range { start: Week, deadline: Week }
 
 // The plan has only its past.
 pub fn propose(take plan: Plan) -> Schedule {
-  ranges = playable_ranges(plan)
+  ranges = feasible_ranges(plan)
   plan.fill(plan.end(), first: ranges.keys().sorted_by(id => ranges[id].deadline))
   plan.schedule
 }
 
-// Has just the tips that need a call and could have one. Any other would hurry its prerequisites
-// for nothing, and they could take a week that a playable tip needs.
-fn playable_ranges(plan: Plan) -> Map<Name, Range> {
+// Has just the feasible tips. Any other would hurry its prerequisites for nothing, and they could
+// take a week that a feasible one needs.
+fn feasible_ranges(plan: Plan) -> Map<Name, Range> {
   var ranges = Map<Name, Range>()
 
   // A tip has more prerequisites than any that it depends on, so this goes from first to last.
@@ -34,9 +38,9 @@ fn playable_ranges(plan: Plan) -> Map<Name, Range> {
     }
 
     deadline = plan.schedule.weeks_before(tip.closes + 1)
-    is_playable = start < deadline
-      and tip.after.all(earlier => ranges.has(earlier) or plan.is_done_before(earlier, start))
-    if not is_playable { continue }
+    is_feasible = start < deadline
+      and tip.after.all(earlier => ranges.has(earlier) or plan.is_covered_before(earlier, start))
+    if not is_feasible { continue }
 
     ranges[id] = Range { start, deadline }
     for earlier in tip.prerequisites {

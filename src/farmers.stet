@@ -144,12 +144,12 @@ pub fn Farmer.advise(self, tips: Catalog, today: Date) -> Report {
     }
   }
 
-  // No tip is left out while a call in its window, after those that it depends on, could carry it.
+  // No tip is left out while a call in its window, after those that it depends on, has room for it.
   claim if succeeds {
     any OldReader.parse(text) returned now {
       text == result.schedule and every omitted in result.omitted {
         every week: Week {
-          not rules.could_carry(
+          not rules.has_room_for(
             now, week, omitted.tip, result.calls, tips, @plantings, @done, today,
           )
         }

@@ -238,8 +238,9 @@ pub fn Plan.needs_call(self, id: Name) -> Bool {
   not @weeks.has(id) and @requests.get(id) is some(tip) and not tip.is_done
 }
 
-// Says whether the tips that depend on `id` are free to go in that week.
-pub fn Plan.is_done_before(self, id: Name, week: Week) -> Bool {
+// Says whether the tips directly after `id` may go in that week, because it has an earlier call, is
+// done, or was heard and can't be played again.
+pub fn Plan.is_covered_before(self, id: Name, week: Week) -> Bool {
   if @weeks.get(id) is some(scheduled) { return scheduled < week }
   tip = @requests.get(id) else return false
   if tip.is_done { return true }
@@ -264,7 +265,7 @@ pub fn Plan.is_pending(self, id: Name, week: Week) -> Bool {
 
 // Returns a tip that has to be played before this one can go in that week, if there is one.
 pub fn Plan.first_awaited(self, tip: Request, week: Week) -> Name? {
-  tip.after.first_where(id => not @is_done_before(id, week))
+  tip.after.first_where(id => not @is_covered_before(id, week))
     else tip.prerequisites.first_where(id => @is_pending(id, week))
 }
 
@@ -281,7 +282,7 @@ pub fn Plan.can_place(self, id: Name, week: Week) -> Bool {
   tip.opens <= @schedule.day(week) <= tip.closes
     and @needs_call(id)
     and @can_play(tip.recording, week)
-    and tip.after.all(earlier => @is_done_before(earlier, week))
+    and tip.after.all(earlier => @is_covered_before(earlier, week))
     and tip.prerequisites.all(earlier => not @is_pending(earlier, week))
 }
 
@@ -317,8 +318,8 @@ pub fn Plan.can_displace(self, tip: Request, week: Week) -> Bool {
     and @tips_needing(week, tip.priority).is_empty()
 }
 
-proof fn done_is_not_lost(plan: Plan, id: Name, week: Week) {
-  claim if plan.is_done_before(id, week) {
+proof fn covered_is_not_lost(plan: Plan, id: Name, week: Week) {
+  claim if plan.is_covered_before(id, week) {
     not is_lost(id, plan.unplayable, plan.requests, plan.recorded, plan.first_open)
   }
 }
@@ -332,7 +333,7 @@ pub fn Plan.place(edit self, id: Name, week: Week) {
   prove every earlier in @requests[id].after {
     not is_lost(earlier, @unplayable, @requests, @recorded, @first_open)
   } by {
-    done_is_not_lost(self, earlier, week)
+    covered_is_not_lost(self, earlier, week)
   }
 
   prove not @unplayable.has(id)
@@ -449,7 +450,7 @@ fn Plan.fill_week(edit self, ids: [Name], week: Week) {
   for at, id in ids {
     invariant every placed, _ in old @weeks { @weeks.has(placed) }
     invariant @is_full_before(ids, week)
-    invariant every done in ids[..at] { not @can_place(done, week) }
+    invariant every tried in ids[..at] { not @can_place(tried, week) }
 
     if @can_place(id, week) { @place(id, week) }
   }

@@ -239,7 +239,7 @@ spec fn is_free_for(recording: Recording, schedule: Schedule, week: Week, today:
 }
 
 // Says whether the tip could go in that week's call without breaking a rule or moving another tip.
-pub spec fn could_carry(
+pub spec fn has_room_for(
   schedule: Schedule,
   week: Week,
   id: Name,

@@ -149,13 +149,13 @@ fn due_by_recording(plan: Plan, spans: [Span], week: Week) -> Map<Recording, Lis
     tip = plan.requests.value_at(at)
     if not tip.after.all(id => plan.requests.has(id)) { continue }
     var waits_for: List<TipIndex> = tip.after.filter_map(id => {
-      if plan.is_done_before(id, week) { none } else { plan.requests.position(id) }
+      if plan.is_covered_before(id, week) { none } else { plan.requests.position(id) }
     })
 
     // A tip that's placed has waited for its own prerequisites, but one that's done or was only
     // heard hasn't. A pending one's window is still open, so a draft that has placed it still lists
     // it.
-    if tip.after.any(id => not plan.weeks.has(id) and plan.is_done_before(id, week)) {
+    if tip.after.any(id => not plan.weeks.has(id) and plan.is_covered_before(id, week)) {
       for id in tip.prerequisites {
         if plan.is_pending(id, week) and plan.requests.position(id) is some(earlier) {
           waits_for.push(earlier)

@@ -178,7 +178,7 @@ proof fn same_tips_unplayable(
 }
 
 // The planner's test of order is neither looser nor stricter than the rule.
-proof fn done_is_covered(
+proof fn same_tips_covered(
   plan: Plan,
   calls: [Call],
   tips: Catalog,
@@ -189,7 +189,7 @@ proof fn done_is_covered(
   week: Week,
 ) {
   require is_shown(plan, calls, tips, plantings, done) and is_open_from(plan, today)
-  claim plan.is_done_before(id, week) == rules.is_covered_before(
+  claim plan.is_covered_before(id, week) == rules.is_covered_before(
     id,
     plan.schedule.day(week),
     plan.schedule,
@@ -246,7 +246,7 @@ proof fn shown_in_order(
       )
     }
   } by {
-    done_is_covered(plan, calls, tips, plantings, done, today, earlier, week)
+    same_tips_covered(plan, calls, tips, plantings, done, today, earlier, week)
   }
 }
 
@@ -270,7 +270,7 @@ proof fn none_is_skipped(
     prove every earlier in plan.requests[id].after {
       not rules.is_skipped(earlier, calls, tips, plantings, done)
     } by {
-      done_is_covered(plan, calls, tips, plantings, done, today, earlier, plan.weeks[id])
+      same_tips_covered(plan, calls, tips, plantings, done, today, earlier, plan.weeks[id])
       covered_is_not_skipped(
         plan,
         calls,
@@ -351,7 +351,7 @@ proof fn no_room_is_shown(
 
   claim every id, _ in calendar.omitted {
     every week: Week {
-      not rules.could_carry(plan.schedule, week, id, calls, tips, plantings, done, today)
+      not rules.has_room_for(plan.schedule, week, id, calls, tips, plantings, done, today)
     }
   } by {
     usable_is_not_awaited(plan, calls, tips, plantings, done, today, id, week)
@@ -393,7 +393,7 @@ proof fn done_tips_are_not_awaited(
   claim if rules.follows_only_done_tips(id, tips, plantings, done) {
     tip = plan.requests[id]
     every week: Week {
-      (every earlier in tip.after { plan.is_done_before(earlier, week) })
+      (every earlier in tip.after { plan.is_covered_before(earlier, week) })
         and every earlier in tip.prerequisites { not plan.is_pending(earlier, week) }
     }
   }
@@ -440,12 +440,12 @@ proof fn usable_is_not_awaited(
   claim if rules.could_use(plan.schedule, week, id, calls, tips, plantings, done, today) {
     tip = plan.requests[id]
     tip.opens <= plan.schedule.day(week) <= tip.closes
-      and (every earlier in tip.after { plan.is_done_before(earlier, week) })
+      and (every earlier in tip.after { plan.is_covered_before(earlier, week) })
       and every earlier in tip.prerequisites { not plan.is_pending(earlier, week) }
   }
 
   prove every earlier in plan.requests[id].after {
-    plan.is_done_before(earlier, week) == rules.is_covered_before(
+    plan.is_covered_before(earlier, week) == rules.is_covered_before(
       earlier,
       plan.schedule.day(week),
       plan.schedule,
@@ -456,7 +456,7 @@ proof fn usable_is_not_awaited(
       today,
     )
   } by {
-    done_is_covered(plan, calls, tips, plantings, done, today, earlier, week)
+    same_tips_covered(plan, calls, tips, plantings, done, today, earlier, week)
   }
 
   prove every earlier in plan.requests[id].prerequisites {
