@@ -210,8 +210,8 @@ fn left_out_of(plan: Plan) -> Map<Name, Reason> {
 }
 
 fn reason_for(tip: Request, plan: Plan) -> Reason {
-  start = plan.schedule.weeks_before(tip.opens)
-  end = plan.schedule.weeks_before(tip.closes + 1)
+  start = tip.start_week(plan.schedule)
+  end = tip.end_week(plan.schedule)
   if end <= start { return :no_call_day }
 
   var last = end - 1

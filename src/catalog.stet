@@ -4,7 +4,7 @@ import json { Json }
 import time { Date, DayNumber }
 import unicode
 import ./rules
-import ./schedule { Recording }
+import ./schedule { Recording, Schedule, Week }
 
 // The name of a tip, a crop or a farmer.
 pub type Name = Text
@@ -159,6 +159,19 @@ pub data Request {
   prerequisites: List<Name>,
   priority: Priority,
   is_done: Bool,
+}
+
+// The weeks whose calls are in the tip's window are `start_week..end_week`, which may be empty.
+pub fn Request.start_week(self, calls: Schedule) -> Week {
+  claim every week: Week { (week >= result) == (calls.day(week) >= @opens) }
+
+  calls.weeks_before(@opens)
+}
+
+pub fn Request.end_week(self, calls: Schedule) -> Week {
+  claim every week: Week { (week < result) == (calls.day(week) <= @closes) }
+
+  calls.weeks_before(@closes + 1)
 }
 
 pub type BadPlanting = unknown_crop(Name) | outside_calendar(Name)

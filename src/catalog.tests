@@ -1,4 +1,4 @@
-import ./helpers { date }
+import ./helpers { date, recorded, tip }
 
 const two_crops = `
   {
@@ -29,6 +29,13 @@ test "a planting requests its crop's tips, with windows counted from its date" {
   expect requests.keys() == ["clear", "weed"]
   expect Date.from_day_number(requests["clear"].opens) == date("2028-02-20")
   expect Date.from_day_number(requests["weed"].closes) == date("2028-03-26")
+}
+
+test "a window's weeks are those whose calls are in it" {
+  (opens, closes, weeks) =
+    each((7, 21, (1, 4)), (8, 20, (2, 3)), (8, 13, (2, 2)), (-20, -1, (0, 0)))
+  request = tip("A", opens, closes)
+  expect (request.start_week(recorded([])), request.end_week(recorded([]))) == weeks
 }
 
 test "a misspelled crop doesn't pass for one that needs no advice" {

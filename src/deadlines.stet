@@ -28,16 +28,16 @@ fn feasible_ranges(plan: Plan) -> Map<Name, Range> {
   for id in plan.requests.keys().sorted_by(id => plan.requests[id].prerequisites.size) {
     if not plan.needs_call(id) { continue }
     tip = plan.requests[id]
-    var start = max(plan.first_open, plan.schedule.weeks_before(tip.opens))
+    var start = max(plan.first_open, tip.start_week(plan.schedule))
     for earlier in tip.prerequisites {
       if ranges.get(earlier) is some(range) {
         start = max(start, range.start + 1)
       } else if plan.is_pending(earlier, start) {
-        start = plan.schedule.weeks_before(plan.requests[earlier].closes + 1)
+        start = plan.requests[earlier].end_week(plan.schedule)
       }
     }
 
-    deadline = plan.schedule.weeks_before(tip.closes + 1)
+    deadline = tip.end_week(plan.schedule)
     is_feasible = start < deadline
       and tip.after.all(earlier => ranges.has(earlier) or plan.is_covered_before(earlier, start))
     if not is_feasible { continue }

@@ -161,8 +161,8 @@ fn unplayable_tips(
 fn has_call_left(tip: Request, week: Week, recorded: Schedule, first_open: Week) -> Bool {
   claim result == could_follow(tip, week, recorded, first_open)
 
-  start = max(week, recorded.weeks_before(tip.opens))
-  for later in start..recorded.weeks_before(tip.closes + 1) {
+  start = max(week, tip.start_week(recorded))
+  for later in start..tip.end_week(recorded) {
     invariant every past in start..later {
       past < first_open and recorded.slot(past) != :made(tip.recording)
     }
@@ -371,7 +371,7 @@ pub fn Plan.end(self) -> Week {
 
   var end: Week = 0
   for id, tip in @requests {
-    if @needs_call(id) { end = max(end, @schedule.weeks_before(tip.closes + 1)) }
+    if @needs_call(id) { end = max(end, tip.end_week(@schedule)) }
   }
 
   end
@@ -384,17 +384,17 @@ fn Plan.next_change(self, week: Week, end: Week) -> Week {
   claim week < result <= end
   claim every id, tip in @requests {
     if @needs_call(id) {
-      not (week < @schedule.weeks_before(tip.opens) < result)
-        and not (week < @schedule.weeks_before(tip.closes + 1) < result)
+      not (week < tip.start_week(@schedule) < result)
+        and not (week < tip.end_week(@schedule) < result)
     }
   }
 
   var next = end
   for id, tip in @requests {
     if not @needs_call(id) { continue }
-    opens = @schedule.weeks_before(tip.opens)
-    closed = @schedule.weeks_before(tip.closes + 1)
-    if week < opens < next { next = opens }
+    start = tip.start_week(@schedule)
+    closed = tip.end_week(@schedule)
+    if week < start < next { next = start }
     if week < closed < next { next = closed }
   }
 
@@ -460,8 +460,8 @@ proof fn weeks_are_alike(plan: Plan, id: Name, week: Week, later: Week) {
   require max(plan.first_open, plan.schedule.slots.size) <= week <= later
   require every other, tip in plan.requests {
     if plan.needs_call(other) {
-      not (week < plan.schedule.weeks_before(tip.opens) <= later)
-        and not (week < plan.schedule.weeks_before(tip.closes + 1) <= later)
+      not (week < tip.start_week(plan.schedule) <= later)
+        and not (week < tip.end_week(plan.schedule) <= later)
     }
   }
 

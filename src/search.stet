@@ -99,8 +99,8 @@ fn spans_of(plan: Plan) -> List<Span> {
   worths = Map.of(Priority.all, priority => (priority, worth_of(priority, plan)))
   var spans = plan.requests.map((_, tip) => {
     if tip.is_done { return done_span }
-    end = plan.schedule.weeks_before(tip.closes + 1)
-    start = plan.schedule.weeks_before(tip.opens)
+    end = tip.end_week(plan.schedule)
+    start = tip.start_week(plan.schedule)
     worth = worths[tip.priority]
     Span { start, end, matters_until: end, deadline: end, worth, stake: worth }
   })
