@@ -19,8 +19,10 @@ pub type Calendar {
   pub readonly is_search_complete: Bool,  // If not, another plan might hold more tips.
 }
   // Every requested tip is scheduled, done or listed as omitted, and only one of those.
-  claim every id, tip in @plan.requests { (@plan.weeks.has(id) or tip.is_done) != @omitted.has(id) }
-  claim every id, _ in @omitted { @plan.requests.has(id) }
+  claim every id, tip in @plan.facts.requests {
+    (@plan.weeks.has(id) or tip.is_done) != @omitted.has(id)
+  }
+  claim every id, _ in @omitted { @plan.facts.requests.has(id) }
 
   // No tip is left out while a call has room for it.
   claim every id, _ in @omitted {
@@ -28,7 +30,7 @@ pub type Calendar {
   }
 
   // Nor is one left out for less important advice.
-  claim every id, tip in @plan.requests {
+  claim every id, tip in @plan.facts.requests {
     every week: Week { not (@plan.needs_call(id) and @plan.can_displace(tip, week)) }
   }
 
@@ -39,16 +41,7 @@ pub fn Calendar.new(
   max_drafts: Size = search.default_max_drafts,
 ) -> Calendar {
   claim fails == rules.has_call_made_after(recorded, today)
-  claim if succeeds { identical(result.plan.requests, requests) }
-  claim if succeeds { result.plan.recorded == recorded }
-
-  // A week is open unless its day has passed or its call has been made.
-  claim if succeeds {
-    every week: Week {
-      (week < result.plan.first_open)
-        == (recorded.day(week) < today.day_number() or recorded.slot(week) is :made(_))
-    }
-  }
+  claim if succeeds { result.plan.facts.are_from(requests, recorded, today) }
 
   // A tip that depends on no other is left out only if every call to come in its window is taken.
   // Unlike the type's claim, this one would fail if `can_place` refused too much. `Farmer.advise`
@@ -70,7 +63,7 @@ pub fn Calendar.new(
   }
 
   var plan = Plan.new(requests, recorded, today)
-  plan.fill(plan.first_open)  // Calls that were made count for the tips that they carried.
+  plan.fill(plan.facts.first_open)  // Calls that were made count for the tips that they carried.
   proposal = search.propose(plan, max_drafts, :urgency)
   settle(edit plan, proposal.calls)
 
@@ -92,21 +85,15 @@ pub fn Calendar.new(
   Calendar { plan, omitted, is_search_complete: proposal.is_complete }
 }
 
-spec fn has_same_start(plan: Plan, other: Plan) -> Bool {
-  identical(plan.requests, other.requests)
-    and plan.recorded == other.recorded
-    and plan.first_open == other.first_open
-}
-
 spec fn is_full(plan: Plan) -> Bool {
-  every id, _ in plan.requests {
+  every id, _ in plan.facts.requests {
     every week: Week { not plan.can_place(id, week) }
   }
 }
 
 // No left-out tip could have a free call, or take over one from less important tips.
 spec fn is_settled(plan: Plan) -> Bool {
-  is_full(plan) and every id, tip in plan.requests {
+  is_full(plan) and every id, tip in plan.facts.requests {
     every week: Week { not plan.needs_call(id) or not plan.can_displace(tip, week) }
   }
 }
@@ -117,12 +104,14 @@ fn priorities_differ(requests: Map<Name, Request>) -> Bool {
 
 // Counts the scheduled tips of each priority, from high to low.
 fn tip_counts(plan: Plan) -> List<Int> {
-  Priority.all.map(priority => plan.weeks.count((id, _) => plan.requests[id].priority == priority))
+  Priority.all.map(
+    priority => plan.weeks.count((id, _) => plan.facts.requests[id].priority == priority)
+  )
 }
 
 // Changes to the plan that these calls lead to, if that fits more.
 fn settle_if_better(edit plan: Plan, calls: [(Week, Recording)]) {
-  claim has_same_start(plan, old plan)
+  claim identical(plan.facts, old plan.facts)
   claim if is_settled(old plan) { is_settled(plan) }
 
   var other = copy plan
@@ -133,7 +122,7 @@ fn settle_if_better(edit plan: Plan, calls: [(Week, Recording)]) {
 // Gives the plan these calls. Unless a complete search chose them, they may be for the wrong tips,
 // so more important ones then take over calls.
 fn settle(edit plan: Plan, calls: [(Week, Recording)]) {
-  claim has_same_start(plan, old plan)
+  claim identical(plan.facts, old plan.facts)
   claim is_settled(plan)
 
   set_calls(edit plan, calls)
@@ -144,7 +133,7 @@ fn settle(edit plan: Plan, calls: [(Week, Recording)]) {
   }
 
   // A week after the last call is free, so a tip that could use it would have been given it.
-  prove every id, tip in plan.requests {
+  prove every id, tip in plan.facts.requests {
     every week: Week {
       week < plan.schedule.slots.size or not plan.needs_call(id) or not plan.can_displace(tip, week)
     }
@@ -153,7 +142,7 @@ fn settle(edit plan: Plan, calls: [(Week, Recording)]) {
 
 // Replaces the calls to come with these, which are in order, and uses any room that they leave.
 fn set_calls(edit plan: Plan, calls: [(Week, Recording)]) {
-  claim has_same_start(plan, old plan)
+  claim identical(plan.facts, old plan.facts)
   claim is_full(plan)
 
   plan.keep_only_past()
@@ -164,14 +153,14 @@ fn set_calls(edit plan: Plan, calls: [(Week, Recording)]) {
 // Finds a call that a left-out tip should take over from less important ones.
 fn better_call(plan: Plan) -> (Week, Recording)? {
   claim if result is none {
-    every id, tip in plan.requests {
+    every id, tip in plan.facts.requests {
       every week in 0..plan.schedule.slots.size {
         not plan.needs_call(id) or not plan.can_displace(tip, week)
       }
     }
   }
 
-  for id, tip in plan.requests {
+  for id, tip in plan.facts.requests {
     if not plan.needs_call(id) { continue }
     for week, _ in plan.schedule.slots {
       if plan.can_displace(tip, week) { return (week, tip.recording) }
@@ -198,11 +187,11 @@ fn calls_with(plan: Plan, changed: Week, replacement: Recording) -> List<(Week, 
 }
 
 fn left_out_of(plan: Plan) -> Map<Name, Reason> {
-  claim every id, _ in plan.requests { plan.needs_call(id) == result.has(id) }
-  claim every id, _ in result { plan.requests.has(id) }
+  claim every id, _ in plan.facts.requests { plan.needs_call(id) == result.has(id) }
+  claim every id, _ in result { plan.facts.requests.has(id) }
 
   var omitted = Map<Name, Reason>()
-  for id, tip in plan.requests {
+  for id, tip in plan.facts.requests {
     if plan.needs_call(id) { omitted[id] = reason_for(tip, plan) }
   }
 
@@ -215,7 +204,7 @@ fn reason_for(tip: Request, plan: Plan) -> Reason {
   if end <= start { return :no_call_day }
 
   var last = end - 1
-  while not is_usable(tip, last, plan) {
+  while not plan.facts.is_usable(tip, last) {
     if last == start { return :too_late }
     last -= 1
   }
@@ -225,13 +214,10 @@ fn reason_for(tip: Request, plan: Plan) -> Reason {
   // The last week is taken, so the window is no longer than the schedule.
   var taken = List<Week>()
   for week in start..=last {
-    if is_usable(tip, week, plan) and plan.first_awaited(tip, week) is none { taken.push(week) }
+    if plan.facts.is_usable(tip, week) and plan.first_awaited(tip, week) is none {
+      taken.push(week)
+    }
   }
 
   :crowded(taken)
-}
-
-// A call that was made is of use only if it played this tip's recording.
-fn is_usable(tip: Request, week: Week, plan: Plan) -> Bool {
-  week >= plan.first_open or plan.schedule.slot(week) == :made(tip.recording)
 }

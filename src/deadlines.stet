@@ -25,15 +25,15 @@ fn feasible_ranges(plan: Plan) -> Map<Name, Range> {
   var ranges = Map<Name, Range>()
 
   // A tip has more prerequisites than any that it depends on, so this goes from first to last.
-  for id in plan.requests.keys().sorted_by(id => plan.requests[id].prerequisites.size) {
+  for id in plan.facts.requests.keys().sorted_by(id => plan.facts.requests[id].prerequisites.size) {
     if not plan.needs_call(id) { continue }
-    tip = plan.requests[id]
-    var start = max(plan.first_open, tip.start_week(plan.schedule))
+    tip = plan.facts.requests[id]
+    var start = max(plan.facts.first_open, tip.start_week(plan.schedule))
     for earlier in tip.prerequisites {
       if ranges.get(earlier) is some(range) {
         start = max(start, range.start + 1)
       } else if plan.is_pending(earlier, start) {
-        start = plan.requests[earlier].end_week(plan.schedule)
+        start = plan.facts.requests[earlier].end_week(plan.schedule)
       }
     }
 

@@ -4,9 +4,10 @@ part proofs/farmers
 import json { Json }
 import time { Date }
 import ./calendar { Calendar }
-import ./catalog { Catalog, Name, Priority, Request }
+import ./catalog { Catalog, Name, Priority }
+import ./facts { CallInFuture, Facts }
 import ./old_reader { OldReader, Unreadable }
-import ./plan { CallInFuture, Plan, could_follow, has_rival, is_lost, was_heard_before }
+import ./plan { Plan }
 import ./report { Call, Report }
 import ./rules
 import ./schedule { Recording, Schedule, Week }

@@ -1,3 +1,4 @@
+import ./facts { CallInFuture }
 import ./helpers { day, recorded, tip }
 import ./schedule { Slot }
 
@@ -38,8 +39,8 @@ test "the past is kept, and calls that are still to come are planned afresh" {
 }
 
 test "today's call can be changed until it has been made" {
-  expect start([], [:empty, :planned("A")], today: 7).first_open == 1
-  expect start([], [:empty, :made("A")], today: 7).first_open == 2
+  expect start([], [:empty, :planned("A")], today: 7).facts.first_open == 1
+  expect start([], [:empty, :made("A")], today: 7).facts.first_open == 2
 }
 
 test "a call can't have been made after today" {

@@ -209,7 +209,7 @@ test "however a tip comes to be left out, the length of its window costs no time
       tasks.isolated(limits: tasks.Limits { cpu: :total(5ms) }, () => endless.planned(max_drafts))
     if made.is_search_complete { expect made.plan.weeks == year.plan.weeks }
     left_out_count += made.omitted.count(
-      (id, _) => made.plan.requests[id].closes > day(365).day_number()
+      (id, _) => made.plan.facts.requests[id].closes > day(365).day_number()
     )
   }
 

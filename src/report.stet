@@ -44,7 +44,7 @@ pub fn Report.new(calendar: Calendar) -> Report {
 
   // Every requested tip is shown in just one way.
   claim if succeeds {
-    every id, _ in calendar.plan.requests { rules.ways_shown(id, result) == 1 }
+    every id, _ in calendar.plan.facts.requests { rules.ways_shown(id, result) == 1 }
   }
 
   claim if succeeds { shows_done(result.done, calendar.plan) }
@@ -75,7 +75,11 @@ spec fn is_faithful(call: Call, plan: Plan, week: Int) -> Bool {
     and match plan.schedule.slots[week] {
       :made(recording) => call.recording == recording and call.status is :made
       :planned(recording) => call.recording == recording
-        and if week < plan.first_open { call.status is :missed } else { call.status is :planned }
+        and if week < plan.facts.first_open {
+          call.status is :missed
+        } else {
+          call.status is :planned
+        }
       :empty => false
     }
     and (every id in call.tips { plan.weeks.get(id) is some(placed) and placed == week })
@@ -113,7 +117,7 @@ fn calls_in(plan: Plan) -> List<Call> {
     (:made(recording) | :planned(recording)) = slot else continue
     status: Status = if slot is :made(_) {
       :made
-    } else if week < plan.first_open {
+    } else if week < plan.facts.first_open {
       :missed
     } else {
       :planned
@@ -127,8 +131,8 @@ fn calls_in(plan: Plan) -> List<Call> {
 }
 
 spec fn shows_done(done: [Name], plan: Plan) -> Bool {
-  (every id in done { plan.requests.has(id) })
-    and every id, tip in plan.requests { done.has(id) == tip.is_done }
+  (every id in done { plan.facts.requests.has(id) })
+    and every id, tip in plan.facts.requests { done.has(id) == tip.is_done }
 }
 
 fn done_in(plan: Plan) -> List<Name> {
@@ -137,14 +141,14 @@ fn done_in(plan: Plan) -> List<Name> {
     every earlier in 0..later { result[earlier] != id }
   }
 
-  plan.requests.keys().filter(id => plan.requests[id].is_done)
+  plan.facts.requests.keys().filter(id => plan.facts.requests[id].is_done)
 }
 
 // Each is a requested tip that isn't done and has no week, with its window and priority.
 pub spec fn shows_omissions(omissions: [Omission], plan: Plan) -> Bool {
   every omitted in omissions {
     not plan.weeks.has(omitted.tip)
-      and plan.requests.get(omitted.tip) is some(tip)
+      and plan.facts.requests.get(omitted.tip) is some(tip)
       and not tip.is_done
       and omitted.useful_from.day_number() == tip.opens
       and omitted.useful_to.day_number() == tip.closes
@@ -153,9 +157,9 @@ pub spec fn shows_omissions(omissions: [Omission], plan: Plan) -> Bool {
 }
 
 fn omission(id: Name, reason: Reason, plan: Plan) -> Omission {
-  tip = plan.requests[id]
+  tip = plan.facts.requests[id]
   var why = explain(reason, tip.priority, plan)
-  if plan.first_heard(tip.recording) is some(week) {
+  if plan.facts.first_heard(tip.recording) is some(week) {
     why += " The farmer did hear {tip.recording} on {plan.schedule.date(week)}."
   }
 
@@ -182,7 +186,7 @@ fn explain(reason: Reason, priority: Priority, plan: Plan) -> Text {
 
 fn whereabouts(id: Name, plan: Plan) -> Text {
   if plan.weeks.get(id) is some(week) { return "isn't played until {plan.schedule.date(week)}" }
-  if plan.requests.has(id) {
+  if plan.facts.requests.has(id) {
     "is left out"
   } else {
     "is for a crop that this farmer hasn't planted"

@@ -89,7 +89,7 @@ pub fn propose(plan: Plan, max_drafts: Size, guide: Guide) -> Proposal {
 fn worth_of(priority: Priority, plan: Plan) -> Int {
   var worth = 1
   for lower in Priority.all.filter(other => other.rank < priority.rank) {
-    worth *= 1 + plan.requests.count((_, tip) => tip.priority == lower and not tip.is_done)
+    worth *= 1 + plan.facts.requests.count((_, tip) => tip.priority == lower and not tip.is_done)
   }
 
   worth
@@ -97,7 +97,7 @@ fn worth_of(priority: Priority, plan: Plan) -> Int {
 
 fn spans_of(plan: Plan) -> List<Span> {
   worths = Map.of(Priority.all, priority => (priority, worth_of(priority, plan)))
-  var spans = plan.requests.map((_, tip) => {
+  var spans = plan.facts.requests.map((_, tip) => {
     if tip.is_done { return done_span }
     end = tip.end_week(plan.schedule)
     start = tip.start_week(plan.schedule)
@@ -107,11 +107,11 @@ fn spans_of(plan: Plan) -> List<Span> {
 
   // A tip has more prerequisites than any that it depends on, so this goes from last to first.
   positions = List.filled_by(spans.size, at => at)
-  for at in positions.sorted_by(at => -plan.requests.value_at(at).prerequisites.size) {
-    tip = plan.requests.value_at(at)
+  for at in positions.sorted_by(at => -plan.facts.requests.value_at(at).prerequisites.size) {
+    tip = plan.facts.requests.value_at(at)
     weeks_taken = if tip.is_done { 0 } else { 1 }
     for id in tip.after {
-      earlier = plan.requests.position(id) else continue
+      earlier = plan.facts.requests.position(id) else continue
       spans[earlier].matters_until = max(spans[earlier].matters_until, spans[at].end)
       spans[earlier].deadline = min(spans[earlier].deadline, spans[at].deadline - weeks_taken)
       spans[earlier].stake = max(spans[earlier].stake, spans[at].stake)
@@ -124,9 +124,9 @@ fn spans_of(plan: Plan) -> List<Span> {
 // Until a window opens or closes, there's nothing to gain by leaving a week empty before a call. So
 // the best plan's calls come straight after such a change, and there's at most one for each tip.
 fn weeks_to_try(plan: Plan, spans: [Span]) -> List<Week> {
-  var changes: List<Week> = [plan.first_open]
+  var changes: List<Week> = [plan.facts.first_open]
   for span in spans { changes.extend([span.start, span.end]) }
-  changes.retain(week => week >= plan.first_open)
+  changes.retain(week => week >= plan.facts.first_open)
   changes.sort()
 
   var weeks = List<Week>()
@@ -142,14 +142,14 @@ fn weeks_to_try(plan: Plan, spans: [Span]) -> List<Week> {
 fn due_by_recording(plan: Plan, spans: [Span], week: Week) -> Map<Recording, List<Due>> {
   var due = Map<Recording, List<Due>>()
   for at, span in spans {
-    if week < span.start or week >= span.end or plan.weeks.has(plan.requests.key_at(at)) {
+    if week < span.start or week >= span.end or plan.weeks.has(plan.facts.requests.key_at(at)) {
       continue
     }
 
-    tip = plan.requests.value_at(at)
-    if not tip.after.all(id => plan.requests.has(id)) { continue }
+    tip = plan.facts.requests.value_at(at)
+    if not tip.after.all(id => plan.facts.requests.has(id)) { continue }
     var waits_for: List<TipIndex> = tip.after.filter_map(id => {
-      if plan.is_covered_before(id, week) { none } else { plan.requests.position(id) }
+      if plan.is_covered_before(id, week) { none } else { plan.facts.requests.position(id) }
     })
 
     // A tip that's placed has waited for its own prerequisites, but one that's done or was only
@@ -157,7 +157,7 @@ fn due_by_recording(plan: Plan, spans: [Span], week: Week) -> Map<Recording, Lis
     // it.
     if tip.after.any(id => not plan.weeks.has(id) and plan.is_covered_before(id, week)) {
       for id in tip.prerequisites {
-        if plan.is_pending(id, week) and plan.requests.position(id) is some(earlier) {
+        if plan.is_pending(id, week) and plan.facts.requests.position(id) is some(earlier) {
           waits_for.push(earlier)
         }
       }

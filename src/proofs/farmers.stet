@@ -9,16 +9,9 @@ spec fn is_shown(
   plantings: Map<Name, Date>,
   done: [Text],
 ) -> Bool {
-  tips.are_requests(plan.requests, plantings)
-    and catalog.are_marked(plan.requests, done)
+  tips.are_requests(plan.facts.requests, plantings)
+    and catalog.are_marked(plan.facts.requests, done)
     and report.shows_calls(calls, plan)
-}
-
-spec fn is_open_from(plan: Plan, today: Date) -> Bool {
-  every week: Week {
-    (week < plan.first_open)
-      == (plan.recorded.day(week) < today.day_number() or plan.recorded.slot(week) is :made(_))
-  }
 }
 
 proof fn shown_where_placed(plan: Plan, calls: [Call], id: Name) {
@@ -32,7 +25,7 @@ proof fn shown_where_placed(plan: Plan, calls: [Call], id: Name) {
 }
 
 proof fn shown_as_written(plan: Plan, calls: [Call], today: Date) {
-  require report.shows_calls(calls, plan) and is_open_from(plan, today)
+  require report.shows_calls(calls, plan) and plan.facts.are_as_of(today)
   claim rules.are_calls_of(calls, plan.schedule, today)
 }
 
@@ -59,15 +52,15 @@ proof fn shown_as_requested(
 }
 
 proof fn rival_is_due(
-  requests: Map<Name, Request>,
+  facts: Facts,
   tips: Catalog,
   plantings: Map<Name, Date>,
   id: Name,
   recording: Recording,
   day: Int,
 ) {
-  require tips.are_requests(requests, plantings)
-  claim has_rival(id, recording, day, requests)
+  require tips.are_requests(facts.requests, plantings)
+  claim facts.has_rival(id, recording, day)
     == rules.is_another_due(id, recording, day, tips, plantings)
 }
 
@@ -79,11 +72,11 @@ proof fn same_calls_left(
   id: Name,
   week: Week,
 ) {
-  require tips.are_requests(plan.requests, plantings) and is_open_from(plan, today)
-  claim if plan.requests.get(id) is some(request) {
+  require tips.are_requests(plan.facts.requests, plantings) and plan.facts.are_as_of(today)
+  claim if plan.facts.requests.get(id) is some(request) {
     tips.tips.get(id) is some(tip)
       and plantings.get(tip.crop) is some(planted)
-      and could_follow(request, week, plan.recorded, plan.first_open)
+      and plan.facts.could_follow(request, week)
         == rules.has_call_left(tip, planted, plan.schedule.day(week), plan.schedule, today)
   }
 }
@@ -99,10 +92,10 @@ proof fn same_calls_heard(
   week: Week,
 ) {
   require is_shown(plan, calls, tips, plantings, done)
-  claim if plan.requests.get(id) is some(request) {
+  claim if plan.facts.requests.get(id) is some(request) {
     tips.tips.get(id) is some(tip)
       and plantings.get(tip.crop) is some(planted)
-      and was_heard_before(id, request, week, plan.requests, plan.recorded) == any call in calls {
+      and plan.facts.was_heard_before(id, request, week) == any call in calls {
         call.date.day_number() < plan.schedule.day(week)
           and rules.is_heard_in(call, id, tip, planted, tips, plantings)
       }
@@ -110,19 +103,19 @@ proof fn same_calls_heard(
 
   prove every call in calls {
     if call.status is :made {
-      any heard, slot in plan.recorded.slots {
-        slot == :made(call.recording) and call.date.day_number() == plan.recorded.day(heard)
+      any heard, slot in plan.facts.recorded.slots {
+        slot == :made(call.recording) and call.date.day_number() == plan.facts.recorded.day(heard)
       }
     }
   }
 
-  if plan.requests.get(id) is some(tip) {
-    prove every heard, _ in plan.recorded.slots {
-      day = plan.recorded.day(heard)
-      has_rival(id, tip.recording, day, plan.requests)
+  if plan.facts.requests.get(id) is some(tip) {
+    prove every heard, _ in plan.facts.recorded.slots {
+      day = plan.facts.recorded.day(heard)
+      plan.facts.has_rival(id, tip.recording, day)
         == rules.is_another_due(id, tip.recording, day, tips, plantings)
     } by {
-      rival_is_due(plan.requests, tips, plantings, id, tip.recording, plan.recorded.day(heard))
+      rival_is_due(plan.facts, tips, plantings, id, tip.recording, plan.facts.recorded.day(heard))
     }
   }
 }
@@ -136,16 +129,16 @@ proof fn same_tips_unplayable(
   today: Date,
   id: Name,
 ) {
-  require is_shown(plan, calls, tips, plantings, done) and is_open_from(plan, today)
+  require is_shown(plan, calls, tips, plantings, done) and plan.facts.are_as_of(today)
   decreases tips.prerequisites.position(id) else 0
-  claim if plan.requests.has(id) {
+  claim if plan.facts.requests.has(id) {
     plan.unplayable.has(id)
       == rules.can_never_be_played(id, plan.schedule, calls, tips, plantings, done, today)
   }
 
-  if plan.requests.get(id) is some(own) {
+  if plan.facts.requests.get(id) is some(own) {
     prove every earlier in own.after {
-      is_lost(earlier, plan.unplayable, plan.requests, plan.recorded, plan.first_open)
+      plan.facts.is_lost(earlier, plan.unplayable)
         == if tips.tips.get(earlier) is some(tip) and plantings.get(tip.crop) is some(planted) {
           not done.has(earlier)
             and not (any call in calls {
@@ -167,10 +160,10 @@ proof fn same_tips_unplayable(
     } by {
       same_tips_unplayable(plan, calls, tips, plantings, done, today, earlier)
       same_calls_left(plan, tips, plantings, today, earlier, 0)
-      same_calls_heard(plan, calls, tips, plantings, done, earlier, plan.recorded.slots.size)
+      same_calls_heard(plan, calls, tips, plantings, done, earlier, plan.facts.recorded.slots.size)
       prove every call in calls {
         if call.status is :made {
-          call.date.day_number() < plan.schedule.day(plan.recorded.slots.size)
+          call.date.day_number() < plan.schedule.day(plan.facts.recorded.slots.size)
         }
       }
     }
@@ -188,7 +181,7 @@ proof fn same_tips_covered(
   id: Name,
   week: Week,
 ) {
-  require is_shown(plan, calls, tips, plantings, done) and is_open_from(plan, today)
+  require is_shown(plan, calls, tips, plantings, done) and plan.facts.are_as_of(today)
   claim plan.is_covered_before(id, week) == rules.is_covered_before(
     id,
     plan.schedule.day(week),
@@ -214,7 +207,7 @@ proof fn shown_in_order(
   done: [Text],
   today: Date,
 ) {
-  require is_shown(plan, calls, tips, plantings, done) and is_open_from(plan, today)
+  require is_shown(plan, calls, tips, plantings, done) and plan.facts.are_as_of(today)
   claim every call in calls {
     every id in call.tips {
       tips.tips.get(id) is some(tip) and every earlier in tip.after {
@@ -233,7 +226,7 @@ proof fn shown_in_order(
   }
 
   prove every id, week in plan.weeks {
-    every earlier in plan.requests[id].after {
+    every earlier in plan.facts.requests[id].after {
       rules.is_covered_before(
         earlier,
         plan.schedule.day(week),
@@ -258,7 +251,7 @@ proof fn none_is_skipped(
   done: [Text],
   today: Date,
 ) {
-  require is_shown(plan, calls, tips, plantings, done) and is_open_from(plan, today)
+  require is_shown(plan, calls, tips, plantings, done) and plan.facts.are_as_of(today)
   claim every call in calls {
     every id in call.tips {
       tips.tips.get(id) is some(tip) and every earlier in tip.after {
@@ -267,7 +260,7 @@ proof fn none_is_skipped(
     }
   } by {
     shown_where_placed(plan, calls, id)
-    prove every earlier in plan.requests[id].after {
+    prove every earlier in plan.facts.requests[id].after {
       not rules.is_skipped(earlier, calls, tips, plantings, done)
     } by {
       same_tips_covered(plan, calls, tips, plantings, done, today, earlier, plan.weeks[id])
@@ -322,7 +315,7 @@ proof fn shown_after_prerequisites(
     }
   } by {
     shown_where_placed(plan, calls, id)
-    prove every earlier in plan.requests[id].prerequisites {
+    prove every earlier in plan.facts.requests[id].prerequisites {
       every other in calls {
         if other.tips.has(earlier) { other.date.day_number() < call.date.day_number() }
       }
@@ -333,7 +326,7 @@ proof fn shown_after_prerequisites(
 }
 
 proof fn placed_in_order(plan: Plan, earlier: Name, id: Name) {
-  require plan.weeks.has(id) and plan.requests[id].prerequisites.has(earlier)
+  require plan.weeks.has(id) and plan.facts.requests[id].prerequisites.has(earlier)
   claim if plan.weeks.get(earlier) is some(placed) { placed < plan.weeks[id] }
 }
 
@@ -347,7 +340,7 @@ proof fn no_room_is_shown(
 ) {
   spec plan = calendar.plan
 
-  require is_shown(plan, calls, tips, plantings, done) and is_open_from(plan, today)
+  require is_shown(plan, calls, tips, plantings, done) and plan.facts.are_as_of(today)
 
   claim every id, _ in calendar.omitted {
     every week: Week {
@@ -368,7 +361,7 @@ proof fn done_tips_hold_nothing_up(
 ) {
   spec plan = calendar.plan
 
-  require is_shown(plan, shown.calls, tips, plantings, done) and is_open_from(plan, today)
+  require is_shown(plan, shown.calls, tips, plantings, done) and plan.facts.are_as_of(today)
   require report.shows_omissions(shown.omitted, plan)
 
   claim every omitted in shown.omitted {
@@ -388,10 +381,11 @@ proof fn done_tips_are_not_awaited(
   done: [Text],
   id: Name,
 ) {
-  require tips.are_requests(plan.requests, plantings) and catalog.are_marked(plan.requests, done)
-  require plan.requests.has(id)
+  require tips.are_requests(plan.facts.requests, plantings)
+    and catalog.are_marked(plan.facts.requests, done)
+  require plan.facts.requests.has(id)
   claim if rules.follows_only_done_tips(id, tips, plantings, done) {
-    tip = plan.requests[id]
+    tip = plan.facts.requests[id]
     every week: Week {
       (every earlier in tip.after { plan.is_covered_before(earlier, week) })
         and every earlier in tip.prerequisites { not plan.is_pending(earlier, week) }
@@ -411,7 +405,7 @@ proof fn pending_is_not_over(
 ) {
   spec day = plan.schedule.day(week)
 
-  require is_shown(plan, calls, tips, plantings, done) and is_open_from(plan, today)
+  require is_shown(plan, calls, tips, plantings, done) and plan.facts.are_as_of(today)
 
   claim plan.is_pending(id, week)
     != rules.is_over_before(id, day, plan.schedule, calls, tips, plantings, done, today)
@@ -420,7 +414,7 @@ proof fn pending_is_not_over(
   same_calls_left(plan, tips, plantings, today, id, week)
   same_tips_unplayable(plan, calls, tips, plantings, done, today, id)
   if plan.weeks.get(id) is some(placed) and placed >= week {
-    prove could_follow(plan.requests[id], placed, plan.recorded, plan.first_open)
+    prove plan.facts.could_follow(plan.facts.requests[id], placed)
   }
 }
 
@@ -435,16 +429,16 @@ proof fn usable_is_not_awaited(
   id: Name,
   week: Week,
 ) {
-  require is_shown(plan, calls, tips, plantings, done) and is_open_from(plan, today)
-  require plan.requests.has(id)
+  require is_shown(plan, calls, tips, plantings, done) and plan.facts.are_as_of(today)
+  require plan.facts.requests.has(id)
   claim if rules.could_use(plan.schedule, week, id, calls, tips, plantings, done, today) {
-    tip = plan.requests[id]
+    tip = plan.facts.requests[id]
     tip.opens <= plan.schedule.day(week) <= tip.closes
       and (every earlier in tip.after { plan.is_covered_before(earlier, week) })
       and every earlier in tip.prerequisites { not plan.is_pending(earlier, week) }
   }
 
-  prove every earlier in plan.requests[id].after {
+  prove every earlier in plan.facts.requests[id].after {
     plan.is_covered_before(earlier, week) == rules.is_covered_before(
       earlier,
       plan.schedule.day(week),
@@ -459,7 +453,7 @@ proof fn usable_is_not_awaited(
     same_tips_covered(plan, calls, tips, plantings, done, today, earlier, week)
   }
 
-  prove every earlier in plan.requests[id].prerequisites {
+  prove every earlier in plan.facts.requests[id].prerequisites {
     plan.is_pending(earlier, week) != rules.is_over_before(
       earlier,
       plan.schedule.day(week),
@@ -487,7 +481,7 @@ proof fn kept_call_is_used(
   least: Priority,
 ) {
   require is_shown(plan, calls, tips, plantings, done)
-    and tips.have_priorities(plan.requests, priorities)
+    and tips.have_priorities(plan.facts.requests, priorities)
   claim if plan.carries(week, least) or not plan.tips_needing(week, least).is_empty() {
     rules.is_used_for(least, plan.schedule.day(week), calls, tips, priorities)
   }
@@ -498,14 +492,14 @@ proof fn kept_call_is_used(
     }
   }
 
-  prove every id, tip in plan.requests {
+  prove every id, tip in plan.facts.requests {
     rules.is_at_least(rules.priority_of(id, tips, priorities), least)
       == (tip.priority.rank >= least.rank)
   }
 
   if plan.tips_needing(week, least).first() is some(later) {
-    prove tips.prerequisites.get(later) == plan.requests[later].prerequisites
-    prove any id in plan.requests[later].prerequisites { plan.weeks.get(id) == week }
+    prove tips.prerequisites.get(later) == plan.facts.requests[later].prerequisites
+    prove any id in plan.facts.requests[later].prerequisites { plan.weeks.get(id) == week }
   }
 }
 
@@ -521,8 +515,8 @@ proof fn calls_are_well_used(
   spec plan = calendar.plan
   spec calls = shown.calls
 
-  require is_shown(plan, calls, tips, plantings, done) and is_open_from(plan, today)
-  require tips.have_priorities(plan.requests, priorities)
+  require is_shown(plan, calls, tips, plantings, done) and plan.facts.are_as_of(today)
+  require tips.have_priorities(plan.facts.requests, priorities)
   require report.shows_omissions(shown.omitted, plan)
 
   claim rules.respects_priority(shown, plan.schedule, tips, plantings, done, priorities, today)
@@ -542,13 +536,13 @@ proof fn calls_are_well_used(
   } by {
     usable_is_not_awaited(plan, calls, tips, plantings, done, today, omitted.tip, week)
     kept_call_is_used(plan, calls, tips, plantings, done, priorities, week, omitted.priority)
-    prove not plan.can_displace(plan.requests[omitted.tip], week)
+    prove not plan.can_displace(plan.facts.requests[omitted.tip], week)
   }
 
   prove every omitted in shown.omitted {
     every week: Week {
       if omitted.priority is :high
-          and plan.requests[omitted.tip].after.is_empty()
+          and plan.facts.requests[omitted.tip].after.is_empty()
           and rules.is_to_come(plan.schedule, week, today)
           and omitted.useful_from.day_number()
             <= plan.schedule.day(week)
