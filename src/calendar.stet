@@ -214,9 +214,7 @@ fn reason_for(tip: Request, plan: Plan) -> Reason {
   // The last week is taken, so the window is no longer than the schedule.
   var taken = List<Week>()
   for week in start..=last {
-    if plan.facts.is_usable(tip, week) and plan.first_awaited(tip, week) is none {
-      taken.push(week)
-    }
+    if plan.facts.is_usable(tip, week) and plan.is_in_order(tip, week) { taken.push(week) }
   }
 
   :crowded(taken)

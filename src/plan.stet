@@ -1,5 +1,7 @@
 // One farmer's schedule, along with the week that each tip is in. Only this module can change a
 // Plan, so its rules hold whichever weeks a caller proposes.
+part order, proofs/plan
+
 import time { Date }
 import ./catalog { Name, Priority, Request }
 import ./facts { Facts }
@@ -86,37 +88,6 @@ pub fn Plan.needs_call(self, id: Name) -> Bool {
   not @weeks.has(id) and @facts.requests.get(id) is some(tip) and not tip.is_done
 }
 
-// Says whether the tips directly after `id` may go in that week, because it has an earlier call, is
-// done, or was heard and can't be played again.
-pub fn Plan.is_covered_before(self, id: Name, week: Week) -> Bool {
-  if @weeks.get(id) is some(scheduled) { return scheduled < week }
-  tip = @facts.requests.get(id) else return false
-  if tip.is_done { return true }
-
-  // A corrected date can leave a call outside its window. That shouldn't cost the farmer the rest
-  // of the season's advice.
-  not @could_still_play(id, tip, week) and @facts.was_heard_before(id, tip, week)
-}
-
-// Says whether a call from that week on could carry the tip. None could if it can never be played.
-fn Plan.could_still_play(self, id: Name, tip: Request, week: Week) -> Bool {
-  not @unplayable.has(id) and @facts.has_call_left(tip, week)
-}
-
-// Says whether the tip could still be played in that week or a later one. A tip that's done, or was
-// heard out of order, lets the next go ahead, but not before its own prerequisites have had their
-// turn.
-pub fn Plan.is_pending(self, id: Name, week: Week) -> Bool {
-  if @weeks.get(id) is some(scheduled) { return scheduled >= week }
-  @facts.requests.get(id) is some(tip) and not tip.is_done and @could_still_play(id, tip, week)
-}
-
-// Returns a tip that has to be played before this one can go in that week, if there is one.
-pub fn Plan.first_awaited(self, tip: Request, week: Week) -> Name? {
-  tip.after.first_where(id => not @is_covered_before(id, week))
-    else tip.prerequisites.first_where(id => @is_pending(id, week))
-}
-
 fn Plan.can_play(self, recording: Recording, week: Week) -> Bool {
   match @schedule.slot(week) {
     :made(played) => played == recording
@@ -130,8 +101,7 @@ pub fn Plan.can_place(self, id: Name, week: Week) -> Bool {
   tip.opens <= @schedule.day(week) <= tip.closes
     and @needs_call(id)
     and @can_play(tip.recording, week)
-    and tip.after.all(earlier => @is_covered_before(earlier, week))
-    and tip.prerequisites.all(earlier => not @is_pending(earlier, week))
+    and @is_in_order(tip, week)
 }
 
 // Says whether that week's call has a tip of at least that priority.
@@ -162,12 +132,8 @@ pub fn Plan.can_displace(self, tip: Request, week: Week) -> Bool {
   week >= @facts.first_open
     and tip.opens <= @schedule.day(week) <= tip.closes
     and not @carries(week, tip.priority)
-    and @first_awaited(tip, week) is none
+    and @is_in_order(tip, week)
     and @tips_needing(week, tip.priority).is_empty()
-}
-
-proof fn covered_is_not_lost(plan: Plan, id: Name, week: Week) {
-  claim if plan.is_covered_before(id, week) { not plan.facts.is_lost(id, plan.unplayable) }
 }
 
 // Schedules a tip for that week, in the same call as any others that have its recording.
