@@ -2,6 +2,7 @@
 import time { Date }
 import ./catalog { Name, Priority, Request }
 import ./deadlines
+import ./filling { is_full }
 import ./plan { Plan }
 import ./rules
 import ./schedule { Recording, Schedule, Week }
@@ -63,7 +64,7 @@ pub fn Calendar.new(
   }
 
   var plan = Plan.new(requests, recorded, today)
-  plan.fill(plan.facts.first_open)  // Calls that were made count for the tips that they carried.
+  filling.count_past_calls(edit plan)
   proposal = search.propose(plan, max_drafts, :urgency)
   settle(edit plan, proposal.calls)
 
@@ -83,12 +84,6 @@ pub fn Calendar.new(
 
   omitted = left_out_of(plan)
   Calendar { plan, omitted, is_search_complete: proposal.is_complete }
-}
-
-spec fn is_full(plan: Plan) -> Bool {
-  every id, _ in plan.facts.requests {
-    every week: Week { not plan.can_place(id, week) }
-  }
 }
 
 // No left-out tip could have a free call, or take over one from less important tips.
@@ -147,7 +142,7 @@ fn set_calls(edit plan: Plan, calls: [(Week, Recording)]) {
 
   plan.keep_only_past()
   for (week, recording) in calls { plan.play(recording, week) }
-  plan.fill(plan.end())
+  filling.fill(edit plan)
 }
 
 // Finds a call that a left-out tip should take over from less important ones.

@@ -5,6 +5,7 @@
 // call to come were free. That rules out more than the tips that can never be played, such as one
 // whose window ends too soon to follow a tip that it depends on.
 import ./catalog { Name }
+import ./filling
 import ./plan { Plan }
 import ./schedule { Schedule, Week }
 
@@ -15,7 +16,7 @@ type Range { start: Week, deadline: Week }
 // The plan has only its past.
 pub fn propose(take plan: Plan) -> Schedule {
   ranges = feasible_ranges(plan)
-  plan.fill(plan.end(), first: ranges.keys().sorted_by(id => ranges[id].deadline))
+  filling.fill(edit plan, first: ranges.keys().sorted_by(id => ranges[id].deadline))
   plan.schedule
 }
 

@@ -174,114 +174,3 @@ pub fn Plan.keep_only_past(edit self) {
   @weeks.retain((_, week) => week < first_open)
   @schedule.slots.truncate(first_open)
 }
-
-// Returns the week after the last one that any tip which needs a call could use.
-pub fn Plan.end(self) -> Week {
-  claim every id, tip in @facts.requests {
-    not @needs_call(id) or tip.closes < @schedule.day(result)
-  }
-
-  var end: Week = 0
-  for id, tip in @facts.requests {
-    if @needs_call(id) { end = max(end, tip.end_week(@schedule)) }
-  }
-
-  end
-}
-
-// Returns the next week in which the window of a tip that needs a call opens or has closed, or
-// `end` if that's sooner.
-fn Plan.next_change(self, week: Week, end: Week) -> Week {
-  require week < end
-  claim week < result <= end
-  claim every id, tip in @facts.requests {
-    if @needs_call(id) {
-      not (week < tip.start_week(@schedule) < result)
-        and not (week < tip.end_week(@schedule) < result)
-    }
-  }
-
-  var next = end
-  for id, tip in @facts.requests {
-    if not @needs_call(id) { continue }
-    start = tip.start_week(@schedule)
-    closed = tip.end_week(@schedule)
-    if week < start < next { next = start }
-    if week < closed < next { next = closed }
-  }
-
-  next
-}
-
-// Gives each tip that needs a call the first one before `end` that it can use. Those in `first`
-// get the first choice of each week, in that order.
-pub fn Plan.fill(edit self, end: Week, first: List<Name> = []) {
-  claim identical(self, Plan { ..old self, schedule: @schedule, weeks: @weeks })
-  claim every id, _ in old @weeks { @weeks.has(id) }
-  claim every id, _ in @facts.requests {
-    every week in 0..end { not @can_place(id, week) }
-  }
-
-  ids = first + @facts.requests.keys()
-  var week: Week = 0
-  while week < end {
-    // The weeks that were skipped are full too.
-    invariant @is_full_before(ids, week)
-
-    @fill_week(ids, week)
-
-    // After the last call, each week is like the one before until a window opens or closes.
-    next = if week < max(@facts.first_open, @schedule.slots.size) {
-      week + 1
-    } else {
-      @next_change(week, end)
-    }
-
-    prove every id in ids {
-      every later in week..next { not @can_place(id, later) }
-    } by {
-      if later > week { weeks_are_alike(self, id, week, later) }
-    }
-
-    week = next
-  }
-}
-
-spec fn Plan.is_full_before(self, ids: [Name], end: Int) -> Bool {
-  every id in ids {
-    every week: Week { week >= end or not @can_place(id, week) }
-  }
-}
-
-fn Plan.fill_week(edit self, ids: [Name], week: Week) {
-  proved require @is_full_before(ids, week)
-  claim identical(self, Plan { ..old self, schedule: @schedule, weeks: @weeks })
-  claim every id, _ in old @weeks { @weeks.has(id) }
-  claim @is_full_before(ids, week + 1)
-
-  for at, id in ids {
-    invariant every placed, _ in old @weeks { @weeks.has(placed) }
-    invariant @is_full_before(ids, week)
-    invariant every tried in ids[..at] { not @can_place(tried, week) }
-
-    if @can_place(id, week) { @place(id, week) }
-  }
-}
-
-proof fn weeks_are_alike(plan: Plan, id: Name, week: Week, later: Week) {
-  require max(plan.facts.first_open, plan.schedule.slots.size) <= week <= later
-  require every other, tip in plan.facts.requests {
-    if plan.needs_call(other) {
-      not (week < tip.start_week(plan.schedule) <= later)
-        and not (week < tip.end_week(plan.schedule) <= later)
-    }
-  }
-
-  claim if plan.can_place(id, later) { plan.can_place(id, week) }
-
-  prove every other, tip in plan.facts.requests {
-    if plan.needs_call(other) and plan.facts.could_follow(tip, week) {
-      plan.facts.could_follow(tip, later)
-    }
-  }
-}
