@@ -4,15 +4,10 @@ import ./catalog { Name, Priority, Request }
 import ./deadlines
 import ./filling { is_full }
 import ./plan { Plan }
+import ./reasons { Reason }
 import ./rules
 import ./schedule { Recording, Schedule, Week }
 import ./search
-
-pub type Reason =
-  | no_call_day          // No weekly slot falls in the window.
-  | too_late             // Some do, but they're all in the past, and none played it.
-  | needs(Name)          // In each of them, it's still waiting for this tip.
-  | crowded(List<Week>)  // It could go in these weeks, but they play other recordings.
 
 pub type Calendar {
   pub readonly plan: Plan,
@@ -82,7 +77,7 @@ pub fn Calendar.new(
     settle_if_better(edit plan, planned_calls(deadlines.propose(past)))
   }
 
-  omitted = left_out_of(plan)
+  omitted = reasons.left_out_of(plan)
   Calendar { plan, omitted, is_search_complete: proposal.is_complete }
 }
 
@@ -179,38 +174,4 @@ fn planned_calls(schedule: Schedule) -> List<(Week, Recording)> {
 fn calls_with(plan: Plan, changed: Week, replacement: Recording) -> List<(Week, Recording)> {
   planned_calls(plan.schedule)
     .map(((week, recording)) => (week, if week == changed { replacement } else { recording }))
-}
-
-fn left_out_of(plan: Plan) -> Map<Name, Reason> {
-  claim every id, _ in plan.facts.requests { plan.needs_call(id) == result.has(id) }
-  claim every id, _ in result { plan.facts.requests.has(id) }
-
-  var omitted = Map<Name, Reason>()
-  for id, tip in plan.facts.requests {
-    if plan.needs_call(id) { omitted[id] = reason_for(tip, plan) }
-  }
-
-  omitted
-}
-
-fn reason_for(tip: Request, plan: Plan) -> Reason {
-  start = tip.start_week(plan.schedule)
-  end = tip.end_week(plan.schedule)
-  if end <= start { return :no_call_day }
-
-  var last = end - 1
-  while not plan.facts.is_usable(tip, last) {
-    if last == start { return :too_late }
-    last -= 1
-  }
-
-  if plan.first_awaited(tip, last) is some(id) { return :needs(id) }
-
-  // The last week is taken, so the window is no longer than the schedule.
-  var taken = List<Week>()
-  for week in start..=last {
-    if plan.facts.is_usable(tip, week) and plan.is_in_order(tip, week) { taken.push(week) }
-  }
-
-  :crowded(taken)
 }

@@ -1,10 +1,11 @@
 // Compares the planner with the model, in random seasons.
 import tasks
-import ./calendar { Calendar, Reason }
+import ./calendar { Calendar }
 import ./catalog { Name, Request }
 import ./deadlines
 import ./helpers { day, recorded, tip }
 import ./model { Season, Tip }
+import ./reasons { Reason }
 import ./seasons { Extras, Limits, crowded, large, random_season, small }
 
 fn Season.planned(self, max_drafts: Size) -> Calendar {

@@ -4,10 +4,11 @@ import format
 import json { Json }
 import time { Date }
 import unicode
-import ./calendar { Calendar, Reason }
+import ./calendar { Calendar }
 import ./catalog { Name, Priority }
 import ./old_reader { OldReader }
 import ./plan { Plan }
+import ./reasons { Reason }
 import ./rules
 import ./schedule { Recording, Week }
 
