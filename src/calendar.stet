@@ -1,7 +1,7 @@
 // A finished plan, with the reason for each tip that it leaves out.
 import time { Date }
 import ./catalog { Name, Priority, Request }
-import ./deadlines
+import ./fallbacks
 import ./filling { is_full }
 import ./plan { Plan }
 import ./reasons { Reason }
@@ -12,7 +12,9 @@ import ./search
 pub type Calendar {
   pub readonly plan: Plan,
   pub readonly omitted: Map<Name, Reason>,
-  pub readonly is_search_complete: Bool,  // If not, another plan might hold more tips.
+  // If not, a better plan may exist: one with more tips, more important ones, fewer calls or
+  // earlier advice.
+  pub readonly is_search_complete: Bool,
 }
   // Every requested tip is scheduled, done or listed as omitted, and only one of those.
   claim every id, tip in @plan.facts.requests {
@@ -63,18 +65,8 @@ pub fn Calendar.new(
   proposal = search.propose(plan, max_drafts, :urgency)
   settle(edit plan, proposal.calls)
 
-  // The search may have dropped the draft that fits the most.
   if not proposal.is_complete and requests.any((id, _) => plan.needs_call(id)) {
-    var past = copy plan
-    past.keep_only_past()
-
-    // Going by urgency may drop a tip that a more important one depends on.
-    if priorities_differ(requests) {
-      settle_if_better(edit plan, search.propose(past, max_drafts, :priority).calls)
-    }
-
-    settle_if_better(edit plan, planned_calls(recorded))
-    settle_if_better(edit plan, planned_calls(deadlines.propose(past)))
+    for calls in fallbacks.proposals(plan, max_drafts) { settle_if_better(edit plan, calls) }
   }
 
   omitted = reasons.left_out_of(plan)
@@ -88,10 +80,6 @@ spec fn is_settled(plan: Plan) -> Bool {
   }
 }
 
-fn priorities_differ(requests: Map<Name, Request>) -> Bool {
-  Set.of(requests.filter_map((_, tip) => if tip.is_done { none } else { tip.priority })).size > 1
-}
-
 // Counts the scheduled tips of each priority, from high to low.
 fn tip_counts(plan: Plan) -> List<Int> {
   Priority.all.map(
@@ -99,7 +87,7 @@ fn tip_counts(plan: Plan) -> List<Int> {
   )
 }
 
-// Changes to the plan that these calls lead to, if that fits more.
+// Changes to the plan that these calls lead to, if that fits more. High tips count first.
 fn settle_if_better(edit plan: Plan, calls: [(Week, Recording)]) {
   claim identical(plan.facts, old plan.facts)
   claim if is_settled(old plan) { is_settled(plan) }
@@ -160,18 +148,8 @@ fn better_call(plan: Plan) -> (Week, Recording)? {
   none
 }
 
-// Returns the calls that aren't marked as made, in order.
-fn planned_calls(schedule: Schedule) -> List<(Week, Recording)> {
-  var calls = List<(Week, Recording)>()
-  for week, slot in schedule.slots {
-    if slot is :planned(recording) { calls.push((week, recording)) }
-  }
-
-  calls
-}
-
 // Returns the plan's calls, with another recording in one week.
 fn calls_with(plan: Plan, changed: Week, replacement: Recording) -> List<(Week, Recording)> {
-  planned_calls(plan.schedule)
+  plan.schedule.planned_calls()
     .map(((week, recording)) => (week, if week == changed { replacement } else { recording }))
 }

@@ -33,6 +33,16 @@ pub fn Schedule.weeks_before(self, day: Int) -> Week {
   max(0, (day - @first_call.day_number()).ceil_div(7))
 }
 
+// Returns the calls that aren't marked as made, in order.
+pub fn Schedule.planned_calls(self) -> List<(Week, Recording)> {
+  var calls = List<(Week, Recording)>()
+  for week, slot in @slots {
+    if slot is :planned(recording) { calls.push((week, recording)) }
+  }
+
+  calls
+}
+
 pub type Rejected = unreadable(Text) | misread
 
 // Returns the schedule's string, once the old reader has read it back.
