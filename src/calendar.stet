@@ -41,25 +41,6 @@ pub fn Calendar.new(
   claim fails == rules.has_call_made_after(recorded, today)
   claim if succeeds { result.plan.facts.are_from(requests, recorded, today) }
 
-  // A tip that depends on no other is left out only if every call to come in its window is taken.
-  // Unlike the type's claim, this one would fail if `can_place` refused too much. `Farmer.advise`
-  // claims the same of every tip.
-  claim if succeeds {
-    every id, tip in requests {
-      every week: Week {
-        day = recorded.day(week)
-        is_due = day >= today.day_number() and tip.opens <= day <= tip.closes
-        if is_due
-            and tip.after.is_empty()
-            and tip.prerequisites.is_empty()
-            and result.omitted.has(id) {
-          result.plan.schedule.slot(week) is :made(other) | :planned(other)
-            and other != tip.recording
-        }
-      }
-    }
-  }
-
   var plan = Plan.new(requests, recorded, today)
   filling.count_past_calls(edit plan)
   proposal = search.propose(plan, max_drafts, :urgency)

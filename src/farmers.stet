@@ -111,21 +111,8 @@ pub fn Farmer.advise(self, tips: Catalog, today: Date) -> Report {
     }
   }
 
-  // Whatever was left out, two tips that are both shown are never the wrong way round.
-  claim if succeeds {
-    every call in result.calls {
-      every other in result.calls {
-        every id in call.tips {
-          if tips.tips.get(id) is some(tip)
-              and any earlier in tip.after { other.tips.has(earlier) } {
-            time.days_between(other.date, call.date) >= 7
-          }
-        }
-      }
-    }
-  }
-
-  // That goes for a tip that it depends on through others too.
+  // Whatever was left out, a tip is in a later call than each shown one that it depends on,
+  // directly or through others.
   claim if succeeds {
     every call in result.calls {
       every id in call.tips {

@@ -140,6 +140,7 @@ pub fn Plan.can_displace(self, tip: Request, week: Week) -> Bool {
 pub fn Plan.place(edit self, id: Name, week: Week) {
   require @can_place(id, week)
   claim @weeks.get(id) == week
+  claim every other, _ in old @weeks { @weeks.has(other) }
   claim identical(self, Plan { ..old self, schedule: @schedule, weeks: @weeks })
 
   prove every earlier in @facts.requests[id].after { not @facts.is_lost(earlier, @unplayable) } by {
