@@ -5,11 +5,11 @@ import json { Json }
 import time { Date }
 import ./calendar { Calendar }
 import ./catalog { Catalog, Name, Priority }
-import ./facts { CallInFuture, Facts }
+import ./facts { CallInFuture }
 import ./old_reader { OldReader, Unreadable }
 import ./plan { Plan }
-import ./report { Call, Report }
-import ./rules
+import ./report { Call, Omission, Report }
+import ./rules { Outcome }
 import ./schedule { Recording, Schedule, Week }
 
 // A farmer who's already being called has a `schedule`, and a new one has a `first_call`.
@@ -44,33 +44,27 @@ pub fn unplanted_crops(everyone: Map<Name, Farmer>, tips: Catalog) -> Map<Name, 
 // This farmer gets no new schedule, but the others still do.
 pub data Refusal { why: Text }
 
+// The claims are grouped as README.md lists what's proved. In those about the new string, `now` is
+// what the old reader reads in it.
 pub fn Farmer.advise(self, tips: Catalog, today: Date) -> Report {
-  // Every tip for a planted crop is shown in just one way: in a call, as done or as omitted.
+  spec inputs = rules.Inputs {
+    catalog: tips,
+    plantings: @plantings,
+    priorities: @priorities,
+    done: @done,
+    today,
+  }
+
+  // --- The report shows the string's calls ---
+
+  // It has each once and in order, with its slot's date, recording and status.
   claim if succeeds {
-    every id, tip in tips.tips {
-      if @plantings.has(tip.crop) { rules.ways_shown(id, result) == 1 }
+    any OldReader.parse(text) returned now {
+      text == result.schedule and rules.are_calls_of(result.calls, now, today)
     }
   }
 
-  // The tips that are shown as done are just the farmer's own, for the crops that they've planted.
-  claim if succeeds {
-    every id: Name {
-      result.done.has(id) == rules.is_done(id, tips, @plantings, @done)
-    }
-  }
-
-  // No tip is shown in two calls, or twice as done or omitted.
-  claim if succeeds { rules.shows_no_tip_twice(result) }
-
-  // Only tips for a planted crop are shown as omitted, each with its own window.
-  claim if succeeds {
-    every omitted in result.omitted {
-      tips.tips.get(omitted.tip) is some(tip)
-        and @plantings.get(tip.crop) is some(planted)
-        and time.days_between(planted, omitted.useful_from) == tip.from_day
-        and time.days_between(planted, omitted.useful_to) == tip.to_day
-    }
-  }
+  // --- Windows ---
 
   // The farmer gets no advice for a crop that they don't grow, or that's too young or old for it.
   claim if succeeds {
@@ -80,106 +74,6 @@ pub fn Farmer.advise(self, tips: Catalog, today: Date) -> Report {
           and @plantings.get(tip.crop) is some(planted)
           and tip.from_day <= time.days_between(planted, call.date) <= tip.to_day
       }
-    }
-  }
-
-  // A tip comes in a later call than each one that it depends on. If that one is left out, and
-  // not done, the farmer has already heard its recording, and it can never be played or has no call
-  // left in which to follow.
-  claim if succeeds {
-    any OldReader.parse(text) returned now {
-      text == result.schedule and every call in result.calls {
-        day = call.date.day_number()
-        every id in call.tips {
-          tips.tips.get(id) is some(tip) and every earlier in tip.after {
-            rules.is_covered_before(earlier, day, now, result.calls, tips, @plantings, @done, today)
-          }
-        }
-      }
-    }
-  }
-
-  // The farmer never gets a tip without one that it depends on, just because they heard the same
-  // recording about something else before that one's time was up.
-  claim if succeeds {
-    every call in result.calls {
-      every id in call.tips {
-        tips.tips.get(id) is some(tip) and every earlier in tip.after {
-          not rules.is_skipped(earlier, result.calls, tips, @plantings, @done)
-        }
-      }
-    }
-  }
-
-  // Whatever was left out, a tip is in a later call than each shown one that it depends on,
-  // directly or through others.
-  claim if succeeds {
-    every call in result.calls {
-      every id in call.tips {
-        tips.prerequisites.get(id) is some(list) and every earlier in list {
-          every other in result.calls {
-            if other.tips.has(earlier) { other.date.day_number() < call.date.day_number() }
-          }
-        }
-      }
-    }
-  }
-
-  // The report shows the calls that the new string has, as the old reader reads it.
-  claim if succeeds {
-    any OldReader.parse(text) returned now {
-      text == result.schedule and rules.are_calls_of(result.calls, now, today)
-    }
-  }
-
-  // No tip is left out while a call in its window, after those that it depends on, has room for it.
-  claim if succeeds {
-    any OldReader.parse(text) returned now {
-      text == result.schedule and every omitted in result.omitted {
-        every week: Week {
-          not rules.has_room_for(
-            now, week, omitted.tip, result.calls, tips, @plantings, @done, today,
-          )
-        }
-      }
-    }
-  }
-
-  // A farmer who has done every step behind a tip loses it only for want of a call, however late
-  // they joined.
-  claim if succeeds {
-    any OldReader.parse(text) returned now {
-      text == result.schedule and every omitted in result.omitted {
-        if rules.follows_only_done_tips(omitted.tip, tips, @plantings, @done) {
-          rules.has_no_free_call(omitted, now, today)
-        }
-      }
-    }
-  }
-
-  // A left-out tip is shown with the priority that it has for this farmer.
-  claim if succeeds {
-    every omitted in result.omitted {
-      rules.priority_of(omitted.tip, tips, @priorities) == omitted.priority
-    }
-  }
-
-  // No tip is left out for less important advice.
-  claim if succeeds {
-    any OldReader.parse(text) returned now {
-      text == result.schedule
-        and rules.respects_priority(result, now, tips, @plantings, @done, @priorities, today)
-    }
-  }
-
-  // A farmer never ends up with no high advice at all, while a high tip that depends on nothing
-  // has a call to come in its window.
-  claim if succeeds {
-    any OldReader.parse(text) returned now {
-      text == result.schedule
-        and if rules.passes_over_high_tip(result, now, tips, today) {
-          rules.has_high_advice(result.calls, tips, @priorities)
-        }
     }
   }
 
@@ -203,6 +97,131 @@ pub fn Farmer.advise(self, tips: Catalog, today: Date) -> Report {
       }
     }
   }
+
+  // --- Order ---
+
+  // A tip comes in a later call than each one in its `after`. If that one is left out, and not
+  // done, the farmer has already heard its recording, and it can never be played or has no call
+  // left in which to follow.
+  claim if succeeds {
+    any OldReader.parse(text) returned now {
+      text == result.schedule and every call in result.calls {
+        every id in call.tips {
+          tips.tips.get(id) is some(tip) and every earlier in tip.after {
+            inputs.outcome(now, result).is_covered_before(earlier, call.date.day_number())
+          }
+        }
+      }
+    }
+  }
+
+  // Whatever was left out, a tip is in a later call than each shown one that it depends on,
+  // directly or through others.
+  claim if succeeds {
+    every call in result.calls {
+      every id in call.tips {
+        tips.prerequisites.get(id) is some(list) and every earlier in list {
+          every other in result.calls {
+            if other.tips.has(earlier) { other.date.day_number() < call.date.day_number() }
+          }
+        }
+      }
+    }
+  }
+
+  // The farmer never gets a tip without one that it depends on, just because they heard the same
+  // recording about something else before that one's time was up.
+  claim if succeeds {
+    every call in result.calls {
+      every id in call.tips {
+        tips.tips.get(id) is some(tip)
+          and every earlier in tip.after { not inputs.is_skipped(earlier, result.calls) }
+      }
+    }
+  }
+
+  // --- Nothing goes missing ---
+
+  // Every tip for a planted crop is shown in just one way: in a call, as done or as omitted.
+  claim if succeeds {
+    every id, tip in tips.tips {
+      if @plantings.has(tip.crop) { rules.ways_shown(id, result) == 1 }
+    }
+  }
+
+  // No tip is shown in two calls, or twice as done or omitted.
+  claim if succeeds { rules.shows_no_tip_twice(result) }
+
+  // Only tips for a planted crop are shown as omitted, each with its own window.
+  claim if succeeds {
+    every omitted in result.omitted {
+      tips.tips.get(omitted.tip) is some(tip)
+        and @plantings.get(tip.crop) is some(planted)
+        and time.days_between(planted, omitted.useful_from) == tip.from_day
+        and time.days_between(planted, omitted.useful_to) == tip.to_day
+    }
+  }
+
+  // --- Done tips ---
+
+  // The tips that are shown as done are just the farmer's own, for the crops that they've planted.
+  claim if succeeds {
+    every id: Name { result.done.has(id) == inputs.is_done(id) }
+  }
+
+  // A farmer who has done every step behind a tip loses it only for want of a call, however late
+  // they joined.
+  claim if succeeds {
+    any OldReader.parse(text) returned now {
+      text == result.schedule and every omitted in result.omitted {
+        if inputs.follows_only_done_tips(omitted.tip) {
+          rules.has_no_free_call(omitted, now, today)
+        }
+      }
+    }
+  }
+
+  // --- No room is wasted ---
+
+  // No tip is left out while a call in its window, after those that it depends on, has room for it.
+  claim if succeeds {
+    any OldReader.parse(text) returned now {
+      text == result.schedule and every omitted in result.omitted {
+        every week: Week {
+          not inputs.outcome(now, result).has_room_for(omitted.tip, week)
+        }
+      }
+    }
+  }
+
+  // --- No tip is left out for less important advice ---
+
+  // A left-out tip is shown with the priority that it has for this farmer.
+  claim if succeeds {
+    every omitted in result.omitted { inputs.priority(omitted.tip) == omitted.priority }
+  }
+
+  // Each call to come that it could use has advice that matters as much, or is needed for some.
+  claim if succeeds {
+    any OldReader.parse(text) returned now {
+      text == result.schedule and every omitted in result.omitted {
+        inputs.outcome(now, result).respects_priority_of(omitted)
+      }
+    }
+  }
+
+  // A farmer never ends up with no high advice at all, while a high tip that depends on nothing
+  // has a call to come in its window.
+  claim if succeeds {
+    any OldReader.parse(text) returned now {
+      text == result.schedule and every omitted in result.omitted {
+        outcome = inputs.outcome(now, result)
+        if outcome.passes_over_high_tip(omitted) { outcome.has_high_advice() }
+      }
+    }
+  }
+
+  // --- The past stays ---
 
   // To the old reader, the new string has every call that was made in the recorded one. The rest of
   // the past is the same too, and no other call is marked as made.
@@ -232,6 +251,8 @@ pub fn Farmer.advise(self, tips: Catalog, today: Date) -> Report {
         and if rules.day_of_slot(now, 0) < today.day_number() { @schedule is not none }
     }
   }
+
+  // --- Refusals ---
 
   // The claims above would let it refuse everyone. It refuses only for a fault in the entry, or
   // because the old reader doesn't accept a string.
@@ -288,14 +309,15 @@ pub fn Farmer.advise(self, tips: Catalog, today: Date) -> Report {
     }
   }
 
-  proof shown_as_written(calendar.plan, shown.calls, today)
-  proof shown_as_requested(calendar.plan, shown.calls, tips, @plantings, @done)
-  proof shown_in_order(calendar.plan, shown.calls, tips, @plantings, @done, today)
-  proof none_is_skipped(calendar.plan, shown.calls, tips, @plantings, @done, today)
-  proof shown_after_prerequisites(calendar.plan, shown.calls, tips, @plantings, @done)
-  proof no_room_is_shown(calendar, shown.calls, tips, @plantings, @done, today)
-  proof done_tips_hold_nothing_up(calendar, shown, tips, @plantings, @done, today)
-  proof calls_are_well_used(calendar, shown, tips, @plantings, @done, @priorities, today)
+  spec outcome = inputs.outcome(calendar.plan.schedule, shown)
+  proof shown_as_written(calendar.plan, outcome)
+  proof shown_as_requested(calendar.plan, outcome)
+  proof shown_in_order(calendar.plan, outcome)
+  proof none_is_skipped(calendar.plan, outcome)
+  proof shown_after_prerequisites(calendar.plan, outcome)
+  proof no_room_is_shown(calendar, outcome, shown.omitted)
+  proof done_tips_hold_nothing_up(calendar, outcome, shown.omitted)
+  proof calls_are_well_used(calendar, outcome, shown.omitted)
   shown
 }
 
