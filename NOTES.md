@@ -13,14 +13,14 @@
 10. The follow-up list has every left-out high tip whose window ends today or later, once for each farmer, and nothing else.
 11. No string goes out for a farmer whose past calls we weren't given.
 12. No tip waits for one that can never be played.
-13. If a farmer's feasible tips all fit with a call each, they get them all, even where the search meets its limit. A tip is feasible if it isn't done, and its window and its order would give it a call if every call to come were free.
+13. If a farmer's feasible tips all fit with a call each, they get them all, even where the search meets its limit.
 14. A rerun never fits less than keeping the string's calls to come would, within windows and order. High tips count first, then normal, then low.
 
 ## Other rules
 ### Order
 - **A call could carry a tip** if it's in the tip's window, and is still to come or played its recording. So a tip that only the order rules out still has a call that could carry it. Say manure is after land, but its window ends before land's opens. A tip directly after manure is left out, but it isn't one that can never be played, so others still wait for it.
 - **A tip waits** for each one that it depends on, until that one has been played or has no call left that could carry it, even if one of them or both end up left out. It doesn't wait for a done tip or one that can never be played, but does for those behind them, and for those behind a tip that was heard out of order. So marking a tip as done can cost a later one, by letting a tip between them be played after all.
-- **After the wait, a tip goes ahead** only if each one in its own `after` was played, was heard or is done. So a missed tip, or one from before the farmer joined, costs them every tip that depends on it, unless a tip between the two was heard or is done.
+- **After the wait, a tip goes ahead** only if each one in its own `after` was played, was heard or is done. So a tip whose window has passed unheard, as when a call was missed or the farmer joined late, costs them every tip that depends on it, unless a tip between the two was heard or is done.
 - **A tip was heard** if a call that was made played its recording, even outside its window, and even last year. The string doesn't say which tip a call was for, so if another tip with that recording was due, even one that's now done, the call counts as hearing this one only if it came after this one's window.
 
 ### Calls
