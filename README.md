@@ -50,7 +50,7 @@ TIPS is a JSON object with an entry for each tip, under the tip's name. This is 
 
 - `recording` is what the call plays. It's written in capital letters, digits and `_`.
 - `from_day` and `to_day` are the first and last days on which the tip is useful, which is its **window**. They count from planting, and are negative before it. A tip with no deadline can have a `to_day` such as 999999.
-- `after` is optional, and lists the tips that have to come in earlier calls. A tip **depends on** those, and on all that they depend on, even through a done tip. One may be for another crop, and a farmer who hasn't planted that crop then goes without both.
+- `after` is optional, and lists the tips that have to come in earlier calls. A tip **depends on** those, and on all that they depend on, even through a done tip. If `after` names another crop's tip, this one is left out for a farmer who hasn't planted that crop.
 - `priority` is optional, and is `"high"`, `"normal"` or `"low"`. A tip without one is normal.
 
 ### FARMERS
